@@ -1,0 +1,30 @@
+test "a chart is read with its gaps, and looked up by exact bands" {
+  prices = read("\u{feff}fat/snf, 8.0, 8.5\r\n4.0,32, \r\n,,\r\n4.1, 33.00,35.5\r\n")
+  expect prices.rate(4.0999, 8.4999) == 32.00
+  expect prices.rate(4.1, 8.0) == 33.00
+  expect prices.rate(9, 12) == 35.50
+  expect prices.rate(4.0, 8.5) is none
+  expect prices.rate(3.9, 8.5) is none
+  expect prices.rate(4.1, 7.9) is none
+}
+
+test "a chart with no bands is refused" {
+  expect read(each("", "fat\n4.0\n", "fat,8.0\n")) fails InvalidChart { problem: :no_bands, .. }
+}
+
+test "edges must be percentages that rise" {
+  expect read(",8,x\n4,1,1") fails InvalidChart { line: 1, column: 3, problem: :bad_edge }
+  expect read(",8\n101,1") fails InvalidChart { line: 2, column: 1, problem: :bad_edge }
+  expect read(",8,8.0\n4,1,1") fails InvalidChart { line: 1, column: 3, problem: :edge_order }
+  expect read(",8\n4,1\n3,1") fails InvalidChart { line: 3, column: 1, problem: :edge_order }
+}
+
+test "a rate is never rounded or guessed" {
+  rate = each("-1", "32.005", "Rs 32", "1e30")
+  expect read(",8\n4,{rate}") fails InvalidChart { line: 2, column: 2, problem: :bad_rate }
+}
+
+test "a row that's short or long is refused" {
+  expect read(",8,9\n4,1") fails InvalidChart { line: 2, column: 3, problem: :row_length }
+  expect read(",8,9\n4,1,2,3") fails InvalidChart { line: 2, column: 4, problem: :row_length }
+}

@@ -1,0 +1,20 @@
+// The exact numbers that readings and money are kept in.
+
+pub type Rupees = Decimal(2)
+
+// The price of a litre.
+pub type Rate = Rupees where it >= 0
+
+// Four places hold the estimate of solids exactly, so nothing is rounded before a band is chosen.
+pub type Reading = Decimal(4)
+pub type Percent = Reading where 0 <= it <= 100
+
+// Shows a reading with no more places than it needs, but at least one, as in 4.0 or 8.275.
+pub fn show_reading(reading: Reading) -> Text {
+  digits = reading.text().without_trailing_zeros()
+  if digits.contains(".") { digits } else { "{digits}.0" }
+}
+
+expect show_reading(4) == "4.0"
+expect show_reading(10) == "10.0"
+expect show_reading(8.275) == "8.275"
