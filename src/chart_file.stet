@@ -3,7 +3,7 @@
 import csv
 import ./bands { Bands }
 import ./chart { Chart }
-import ./units { Percent, Rate, Reading, Rupees }
+import ./units { Percent, Rate, Reading, Rupees, show_reading }
 
 pub table Problem | message: Str {
   no_bands        | "a chart needs at least one band of fat and one of SNF"
@@ -60,4 +60,22 @@ fn read_rate(reader: csv.Reader, column: Int) -> Rate? {
 
 fn invalid(reader: csv.Reader, column: Int, problem: Problem) -> InvalidChart {
   InvalidChart { line: reader.line, column: column + 1, problem }
+}
+
+pub fn write(prices: Chart) -> Text {
+  var writer = csv.Writer.for_programs(',', line_ending: :lf)
+  writer.write_cell("fat/snf")
+  for edge in prices.solids.edges { writer.write_cell(show_reading(edge)) }
+  writer.end_row()
+
+  for row, rates in prices.rates {
+    writer.write_cell(show_reading(prices.fat.edges[row]))
+    for cell in rates {
+      writer.write_cell(if cell is some(rate) { rate.text() } else { "" })
+    }
+
+    writer.end_row()
+  }
+
+  writer.take_text()
 }

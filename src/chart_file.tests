@@ -1,3 +1,5 @@
+import ./repair
+
 test "a chart is read with its gaps, and looked up by exact bands" {
   prices = read("\u{feff}fat/snf, 8.0, 8.5\r\n4.0,32, \r\n,,\r\n4.1, 33.00,35.5\r\n")
   expect prices.rate(4.0999, 8.4999) == 32.00
@@ -27,4 +29,22 @@ test "a rate is never rounded or guessed" {
 test "a row that's short or long is refused" {
   expect read(",8,9\n4,1") fails InvalidChart { line: 2, column: 3, problem: :row_length }
   expect read(",8,9\n4,1,2,3") fails InvalidChart { line: 2, column: 4, problem: :row_length }
+}
+
+test "a chart that's written reads back the same" (edges: List<Percent>, cells: [Rate?; 7]) {
+  var bands = Bands.new()
+  for edge in (edges + [100]).sorted() { _ = bands.add(edge) }
+  size = bands.edges.size
+  rates = List.filled_by(size, row => List.filled_by(size, column => cells[(row * 3 + column) % 7]))
+  prices = Chart { fat: bands, solids: bands, rates }
+  expect read(write(prices)) == prices
+}
+
+test "a damaged chart is refused or repaired, without a panic" (position: u16, new_byte: u8?) {
+  var input = copy "fat,8.0,8.5\n4.0,,33.10\n4.5,32,31\n".bytes
+  index = Int(position) % input.size
+  if new_byte is some(byte) { input[index] = byte } else { input.truncate(index) }
+  prices = read(input.utf8_lossy()) catch _ { return }
+  mended = repair.repaired(prices)
+  expect read(write(mended)) == mended
 }

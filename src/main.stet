@@ -5,12 +5,14 @@ import system
 import ./audit
 import ./chart { Chart }
 import ./chart_file
+import ./repair
 
 // Audits a milk price chart.
 data Options { command: Command }
 
 type Command =
-  | audit(chart: cli.File)  // list the gaps and reversals, with their smallest repairs
+  | audit(chart: cli.File)   // list the gaps and reversals, with their smallest repairs
+  | repair(chart: cli.File)  // print the repaired chart as CSV
 
 Options is cli.Cli { command as "COMMAND" }
 
@@ -34,6 +36,7 @@ fn run(command: Command) -> Outcome {
       needs_repair = found.any(finding => finding.needs_repair())
       Outcome { output: audit.report(prices, found), exit_code: if needs_repair { 1 } else { 0 } }
     }
+    :repair(chart) => Outcome { output: chart_file.write(repair.repaired(read_chart(chart))) }
   }
 }
 

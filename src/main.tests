@@ -27,6 +27,27 @@ test "an audit lists each fault with its repair" with scenarios {
   })
 }
 
+test "a repaired chart passes the audit" with scenarios {
+  stdout = """
+    fat/snf,8.0,8.3,8.5,8.7,9.0
+    3.0,,28.60,29.20,29.80,30.70
+    3.5,29.90,30.80,31.40,32.00,32.90
+    3.8,31.20,32.10,32.70,32.70,34.20
+    4.1,32.50,33.40,34.00,34.60,35.50
+    4.5,34.30,35.20,35.20,36.40,37.30
+    5.0,36.50,37.40,38.00,38.60,38.60
+    6.0,40.90,41.80,42.40,43.00,43.90
+
+    """
+  with_tool(() => {
+    expect run_command("repair chart.csv") == CommandResult { stdout }
+    write_file("repaired.csv", stdout)
+    again = run_command("audit repaired.csv")
+    expect again.exit_code == 0
+    expect again.stdout.ends_with("0 reversals and 1 gap. The smallest repair raises 0 cells.\n")
+  })
+}
+
 test "equal rates aren't a reversal" with scenarios {
   with_tool(() => {
     write_file("flat.csv", ",8,9\n4,30,30\n5,30,30\n")
