@@ -9,6 +9,10 @@ pub type Rate = Rupees where it >= 0
 pub type Reading = Decimal(4)
 pub type Percent = Reading where 0 <= it <= 100
 
+// A number in the center's register, which has at most two decimal places.
+pub type Entry = Decimal(2)
+pub type Litres = Entry where it > 0, "must be above 0"
+
 // Shows a reading with no more places than it needs, but at least one, as in 4.0 or 8.275.
 pub fn show_reading(reading: Reading) -> Text {
   digits = reading.text().without_trailing_zeros()

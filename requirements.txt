@@ -1,0 +1,1 @@
+# files: old/milk_rates.py

@@ -1,0 +1,54 @@
+// Reads the register of deliveries, and has the older module estimate each one's solids.
+import csv
+import time
+import unicode
+import ./old_module { BadAnswer, OldModule, Sample }
+import ./records
+import ./units { Entry, Litres, Percent, Reading }
+
+type Name = Text where not unicode.trim(it).is_empty(), "can't be blank"
+type Fat = Entry where 0 <= it <= 100, "must be a percentage from 0 to 100"
+
+// The corrected lactometer reading. 28.0 means a density of 1.028.
+pub type Clr = Entry where it >= 0, "can't be negative"
+
+data Row { date: time.Date, farmer: Name, litres: Litres, fat: Fat, clr: Clr }
+Row is csv.Csv
+
+pub data Delivery {
+  line: Size,
+  date: time.Date,
+  farmer: Text,
+  litres: Litres,
+  fat: Percent,
+  clr: Clr,
+  solids: Percent,
+}
+
+pub data ImpossibleMilk { line: Size }
+
+ImpossibleMilk is Shown {
+  fn text(self) -> Text { "line {@line}: fat and estimated SNF come to more than 100%" }
+}
+
+pub fn read(text: Str) -> List<Delivery> {
+  rows = records.read<Row>(text)
+  samples = rows.map(((_, row)) => Sample { fat: F64(row.fat), clr: F64(row.clr) })
+  :ok(estimates) = OldModule.estimate_solids(samples) else fail BadAnswer {}
+  if estimates.size != rows.size { fail BadAnswer {} }
+
+  List.filled_by(rows.size, at => with_solids(rows[at].0, rows[at].1, estimates[at]))
+}
+
+fn with_solids(line: Size, row: Row, estimate: F64) -> Delivery {
+  if estimate.is_nan() or estimate < 0 { fail BadAnswer {} }
+
+  // The formula's true value has at most four places, so rounding to the nearest recovers it.
+  // Truncating would drop a float such as 8.499999999999998 out of the band that begins at 8.5.
+  solids = Reading.from_float(estimate, :half_even) else fail ImpossibleMilk { line }
+  fat = Reading.units(row.fat.units * 100)
+  if solids > 100 - fat { fail ImpossibleMilk { line } }
+
+  farmer = unicode.trim(row.farmer)
+  Delivery { line, date: row.date, farmer, litres: row.litres, fat, clr: row.clr, solids }
+}

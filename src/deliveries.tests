@@ -1,0 +1,66 @@
+// These tests call the real Python module, unless they set its answer.
+
+const header = "date,farmer,litres,fat,clr\n"
+
+test "a register is read as a spreadsheet saves it" {
+  text = "Farmer, Date,Shift,Litres,Fat,CLR\r\n,,,,,\r\n आशा ,2027-01-01,am,5.5,4,28\r\n"
+  [delivery] = read(text) else panic("there's one delivery")
+  expect delivery.line == 3 and delivery.farmer == "आशा" and "{delivery.date}" == "2027-01-01"
+  expect delivery.litres == 5.5 and delivery.fat == 4 and delivery.solids == 8.2
+}
+
+test "the estimate is the formula's exact value, across a lactometer's scale" {
+  var samples = List<(Int, Int)>(), text = Text(header)
+  for fat in 0..=1200 by 10 {
+    for clr in 0..=4000 by 50 { samples.push((fat, clr)) }
+  }
+
+  for fat in 0..=1200 { samples.push((fat, 2001 + fat)) }
+  for (fat, clr) in samples {
+    text.add("2027-01-01,A,1,{Entry.units(fat)},{Entry.units(clr)}\n")
+  }
+
+  expect read(text).map(delivery => delivery.solids.units)
+    == samples.map(((fat, clr)) => 25 * clr + 21 * fat + 3600)
+}
+
+test "a float just under an edge is on that edge" {
+  OldModule.estimate_solids.answer_next(:ok([8.499999999999998]))
+  expect read("{header}2027-01-01,A,1,4,29.2")[0].solids == 8.5
+}
+
+test "a value that's out of range is refused, with its column" {
+  (row, column) = each(
+    ("2027-02-30,A,1,4,28", "date"),
+    ("2027-01-01, ,1,4,28", "farmer"),
+    ("2027-01-01,A,0,4,28", "litres"),
+    ("2027-01-01,A,1.005,4,28", "litres"),
+    ("2027-01-01,A,1,101,28", "fat"),
+    ("2027-01-01,A,1,,28", "fat"),
+    ("2027-01-01,A,1,4,-1", "clr"),
+    ("2027-01-01,A,1,4,1.028", "clr"),
+  )
+  _ = read("{header}{row}") catch csv.RecordError(e) {
+    expect e.line == 2 and e.column == column
+    return
+  }
+
+  panic("the row was accepted")
+}
+
+test "milk that's more than all solids is refused" {
+  readings = each("80,28", "4,400", "4,90000000000000000")
+  expect read("{header}2027-01-01,A,1,{readings}") fails ImpossibleMilk { line: 2 }
+}
+
+test "a missing column is refused, even with no deliveries" {
+  expect read("date,farmer,litres,fat\n") fails records.MissingColumn { name: "clr" }
+  expect read(header).is_empty()
+}
+
+test "an estimate that's missing or makes no sense isn't used" {
+  OldModule.estimate_solids.answer_next(
+    each(:ok([]), :ok([8.0, 8.0]), :ok([-1.0]), :ok([F64.nan()]), :malformed)
+  )
+  expect read("{header}2027-01-01,A,1,4,28") fails BadAnswer {}
+}
