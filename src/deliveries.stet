@@ -4,26 +4,17 @@ import time
 import unicode
 import ./old_module { BadAnswer, OldModule, Sample }
 import ./records
-import ./units { Entry, Litres, Percent, Reading }
+import ./units { Entry, Litres, Milk, PercentEntry, Reading, to_percent }
 
 type Name = Text where not unicode.trim(it).is_empty(), "can't be blank"
-type Fat = Entry where 0 <= it <= 100, "must be a percentage from 0 to 100"
 
 // The corrected lactometer reading. 28.0 means a density of 1.028.
 pub type Clr = Entry where it >= 0, "can't be negative"
 
-data Row { date: time.Date, farmer: Name, litres: Litres, fat: Fat, clr: Clr }
+data Row { date: time.Date, farmer: Name, litres: Litres, fat: PercentEntry, clr: Clr }
 Row is csv.Csv
 
-pub data Delivery {
-  line: Size,
-  date: time.Date,
-  farmer: Text,
-  litres: Litres,
-  fat: Percent,
-  clr: Clr,
-  solids: Percent,
-}
+pub data Delivery { line: Size, date: time.Date, farmer: Text, clr: Clr, milk: Milk }
 
 pub data ImpossibleMilk { line: Size }
 
@@ -46,9 +37,9 @@ fn with_solids(line: Size, row: Row, estimate: F64) -> Delivery {
   // The formula's true value has at most four places, so rounding to the nearest recovers it.
   // Truncating would drop a float such as 8.499999999999998 out of the band that begins at 8.5.
   solids = Reading.from_float(estimate, :half_even) else fail ImpossibleMilk { line }
-  fat = Reading.units(row.fat.units * 100)
+  fat = to_percent(row.fat)
   if solids > 100 - fat { fail ImpossibleMilk { line } }
 
-  farmer = unicode.trim(row.farmer)
-  Delivery { line, date: row.date, farmer, litres: row.litres, fat, clr: row.clr, solids }
+  milk = Milk { litres: row.litres, fat, solids }
+  Delivery { line, date: row.date, farmer: unicode.trim(row.farmer), clr: row.clr, milk }
 }

@@ -6,7 +6,7 @@ test "a register is read as a spreadsheet saves it" {
   text = "Farmer, Date,Shift,Litres,Fat,CLR\r\n,,,,,\r\n आशा ,2027-01-01,am,5.5,4,28\r\n"
   [delivery] = read(text) else panic("there's one delivery")
   expect delivery.line == 3 and delivery.farmer == "आशा" and "{delivery.date}" == "2027-01-01"
-  expect delivery.litres == 5.5 and delivery.fat == 4 and delivery.solids == 8.2
+  expect delivery.milk == Milk { litres: 5.5, fat: 4, solids: 8.2 }
 }
 
 test "the estimate is the formula's exact value, across a lactometer's scale" {
@@ -20,13 +20,13 @@ test "the estimate is the formula's exact value, across a lactometer's scale" {
     text.add("2027-01-01,A,1,{Entry.units(fat)},{Entry.units(clr)}\n")
   }
 
-  expect read(text).map(delivery => delivery.solids.units)
+  expect read(text).map(delivery => delivery.milk.solids.units)
     == samples.map(((fat, clr)) => 25 * clr + 21 * fat + 3600)
 }
 
 test "a float just under an edge is on that edge" {
   OldModule.estimate_solids.answer_next(:ok([8.499999999999998]))
-  expect read("{header}2027-01-01,A,1,4,29.2")[0].solids == 8.5
+  expect read("{header}2027-01-01,A,1,4,29.2")[0].milk.solids == 8.5
 }
 
 test "a value that's out of range is refused, with its column" {

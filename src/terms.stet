@@ -1,0 +1,58 @@
+// The center's incentives and deductions, each of which is an amount per litre.
+import csv
+import ./records
+import ./units { Entry, Litres, Milk, Percent, PercentEntry, Rate, to_percent }
+
+pub type Kind = incentive | deduction
+pub type Threshold = fat(Percent) | solids(Percent) | litres(Litres)
+pub data Term { name: Text, kind: Kind, per_litre: Rate, threshold: Threshold? }
+
+// An incentive applies from its threshold up, and a deduction below it. So there's no way to write
+// a term that favors poorer milk.
+pub fn Term.applies_to(self, milk: Milk) -> Bool {
+  threshold = @threshold else return true
+  is_reached = match threshold {
+    :fat(least) => milk.fat >= least
+    :solids(least) => milk.solids >= least
+    :litres(least) => milk.litres >= least
+  }
+
+  match @kind {
+    :incentive => is_reached
+    :deduction => not is_reached
+  }
+}
+
+type Measure = fat | snf | litres
+data Row { name: Text, kind: Kind, per_litre: Rate, measure: Measure?, threshold: Entry? }
+Row is csv.Csv
+
+pub table Problem | message: Str {
+  half_given      | "give both a measure and a threshold, or neither"
+  not_percent     | "a threshold for fat or snf must be from 0 to 100"
+  not_litres      | "a threshold for litres must be above 0"
+}
+
+pub data InvalidTerm { line: Size, problem: Problem }
+
+InvalidTerm is Shown {
+  fn text(self) -> Text { "line {@line}: {@problem.message}" }
+}
+
+pub fn read(text: Str) -> List<Term> {
+  records.read<Row>(text).map(((line, row)) => {
+    threshold = read_threshold(row) catch problem { fail InvalidTerm { line, problem } }
+    Term { name: row.name, kind: row.kind, per_litre: row.per_litre, threshold }
+  })
+}
+
+fn read_threshold(row: Row) -> Threshold? {
+  if row.measure is none and row.threshold is none { return none }
+  measure = row.measure else fail Problem.half_given
+  number = row.threshold else fail Problem.half_given
+  match measure {
+    :fat => :fat(to_percent(PercentEntry.of(number) else fail Problem.not_percent))
+    :snf => :solids(to_percent(PercentEntry.of(number) else fail Problem.not_percent))
+    :litres => :litres(Litres.of(number) else fail Problem.not_litres)
+  }
+}
