@@ -2,9 +2,13 @@
 // It works in floats, and nothing about it is proved.
 
 pub data Sample { fat: F64, clr: F64 }
+pub data FloatChart { fat_edges: List<F64>, snf_edges: List<F64>, rates: List<List<F64?>> }
+pub data FloatDelivery { litres: F64, fat: F64, clr: F64 }
+pub data FloatPrice { rate: F64, amount: F64 }
 
 pub port OldModule {
   estimate_solids(samples: [Sample]) readonly within forever -> List<F64>
+  price(chart: FloatChart, deliveries: [FloatDelivery]) readonly within forever -> List<FloatPrice>
 }
 
 // The module gave no answer, or one that can't be used.
