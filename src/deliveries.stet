@@ -14,7 +14,8 @@ pub type Clr = Entry where it >= 0, "can't be negative"
 data Row { date: time.Date, farmer: Name, litres: Litres, fat: PercentEntry, clr: Clr }
 Row is csv.Csv
 
-pub data Delivery { line: Size, date: time.Date, farmer: Text, clr: Clr, milk: Milk }
+// `farmer_key` is the same for every way of casing the farmer's name.
+pub data Delivery { date: time.Date, farmer: Text, farmer_key: Text, clr: Clr, milk: Milk }
 
 pub data ImpossibleMilk { line: Size }
 
@@ -41,5 +42,6 @@ fn with_solids(line: Size, row: Row, estimate: F64) -> Delivery {
   if solids > 100 - fat { fail ImpossibleMilk { line } }
 
   milk = Milk { litres: row.litres, fat, solids }
-  Delivery { line, date: row.date, farmer: unicode.trim(row.farmer), clr: row.clr, milk }
+  farmer = unicode.trim(row.farmer)
+  Delivery { date: row.date, farmer, farmer_key: unicode.name_key(farmer), clr: row.clr, milk }
 }

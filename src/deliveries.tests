@@ -5,7 +5,7 @@ const header = "date,farmer,litres,fat,clr\n"
 test "a register is read as a spreadsheet saves it" {
   text = "Farmer, Date,Shift,Litres,Fat,CLR\r\n,,,,,\r\n आशा ,2027-01-01,am,5.5,4,28\r\n"
   [delivery] = read(text) else panic("there's one delivery")
-  expect delivery.line == 3 and delivery.farmer == "आशा" and "{delivery.date}" == "2027-01-01"
+  expect delivery.farmer == "आशा" and "{delivery.date}" == "2027-01-01"
   expect delivery.milk == Milk { litres: 5.5, fat: 4, solids: 8.2 }
 }
 
@@ -51,6 +51,10 @@ test "a value that's out of range is refused, with its column" {
 test "milk that's more than all solids is refused" {
   readings = each("80,28", "4,400", "4,90000000000000000")
   expect read("{header}2027-01-01,A,1,{readings}") fails ImpossibleMilk { line: 2 }
+}
+
+test "a blank row counts toward the line number" {
+  expect read("{header},,,,\n2027-01-01,A,1,80,28") fails ImpossibleMilk { line: 3 }
 }
 
 test "a missing column is refused, even with no deliveries" {

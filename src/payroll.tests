@@ -1,0 +1,26 @@
+import ./chart_file
+
+fn payroll_for(rows: Str) -> Payroll {
+  prices = chart_file.read(",8.0\n4.0,33.33\n5.0,30.00\n")
+  gather(price_lines(prices, [], deliveries.read("date,farmer,litres,fat,clr\n{rows}")))
+}
+
+test "a statement adds up the paise of its deliveries, each of which was rounded" {
+  payroll = payroll_for("2027-01-01,A,0.5,4,28\n".repeat(2))
+  expect payroll.statements[0].totals == Totals { litres: 1, old_amount: 33.32, new_amount: 33.34 }
+}
+
+test "only the new payment uses the repaired chart" {
+  expect payroll_for("2027-01-01,A,10,5.5,28").totals
+    == Totals { litres: 10, old_amount: 300.00, new_amount: 333.30 }
+}
+
+test "a farmer has one statement, however the name's letters are cased" {
+  payroll = payroll_for("2027-01-02,Ravi,1,4,28\n2027-01-01,Asha,2,4,28\n2027-01-01, RAVI,4,3,28")
+  expect payroll.statements.map(statement => "{statement.farmer()} {statement.totals.litres}")
+    == ["Ravi 5.00", "Asha 2.00"]
+}
+
+test "a total that's too large to hold is refused" {
+  expect payroll_for("2027-01-01,A,2000000000000000,4,28\n".repeat(2)) fails TooLarge {}
+}
