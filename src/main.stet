@@ -5,16 +5,28 @@ import system
 import ./audit
 import ./chart { Chart }
 import ./chart_file
+import ./deliveries { Delivery }
+import ./old_module { BadAnswer }
+import ./payroll
+import ./pricing { TooLarge }
 import ./repair
+import ./report
+import ./terms { Term }
 
-// Audits a milk price chart.
+// Audits a milk price chart, and compares each farmer's old and new payments.
 data Options { command: Command }
 
 type Command =
-  | audit(chart: cli.File)   // list the gaps and reversals, with their smallest repairs
+  | audit(chart: cli.File)  // list the gaps and reversals, with their smallest repairs
   | repair(chart: cli.File)  // print the repaired chart as CSV
+  | pay(chart: cli.File, deliveries: cli.File, PayOptions)  // print both payments for each farmer
+
+data PayOptions {
+  terms: cli.File?,  // a CSV file of incentives and deductions
+}
 
 Options is cli.Cli { command as "COMMAND" }
+PayOptions is cli.Cli { terms as "--terms FILE" }
 
 data Outcome { output: Text, exit_code: u8 = 0 }
 type BadInput { message: Text }
@@ -28,6 +40,20 @@ fn read_chart(file: cli.File) -> Chart {
   chart_file.read(text) catch e { fail BadInput { message: "{file}: {e}" } }
 }
 
+fn read_terms(named: cli.File?) -> List<Term> {
+  file = named else return []
+  text = read_text(file)
+  terms.read(text) catch e { fail BadInput { message: "{file}: {e}" } }
+}
+
+fn read_deliveries(file: cli.File) -> List<Delivery> {
+  text = read_text(file)
+  deliveries.read(text) catch e {
+    if e is BadAnswer(answer) { fail answer }
+    fail BadInput { message: "{file}: {e}" }
+  }
+}
+
 fn run(command: Command) -> Outcome {
   match command {
     :audit(chart) => {
@@ -37,13 +63,22 @@ fn run(command: Command) -> Outcome {
       Outcome { output: audit.report(prices, found), exit_code: if needs_repair { 1 } else { 0 } }
     }
     :repair(chart) => Outcome { output: chart_file.write(repair.repaired(read_chart(chart))) }
+    :pay(chart, register, options) => {
+      prices = read_chart(chart)
+      lines = payroll.price_lines(prices, read_terms(options.terms), read_deliveries(register))
+      Outcome { output: report.summary(payroll.gather(lines)) }
+    }
   }
 }
 
 fn main() -> u8 {
   options = cli.read<Options>("milk-chart") catch e { return cli.report(e) }
   outcome = run(options.command) catch e {
-    return io.report(2, "milk-chart: {system.unquoted_line(e.message)}")
+    return match e {
+      BadInput(input) => io.report(2, "milk-chart: {system.unquoted_line(input.message)}")
+      TooLarge(_) => io.report(2, "milk-chart: an amount is too large to count in paise")
+      BadAnswer(answer) => io.report(3, "milk-chart: {answer}")
+    }
   }
 
   io.write_stdout(outcome.output) catch e {

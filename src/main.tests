@@ -2,9 +2,21 @@
 import server/scenarios { CommandResult, run_command, start_command, write_file }
 
 const sample_chart: [u8] = embed "../sample/chart.csv"
+const sample_deliveries: [u8] = embed "../sample/deliveries.csv"
+const sample_terms: [u8] = embed "../sample/terms.csv"
+const header = "date,farmer,litres,fat,clr\n"
 
 fn with_tool(scene: fn()) {
-  scenarios.run(main, autostart: false, files: [("chart.csv", sample_chart)], scene)
+  scenarios.run(
+    main,
+    autostart: false,
+    files: [
+      ("chart.csv", sample_chart),
+      ("milk.csv", sample_deliveries),
+      ("terms.csv", sample_terms),
+    ],
+    scene,
+  )
 }
 
 fn refusal(message: Str) -> CommandResult {
@@ -63,6 +75,50 @@ test "a chart that can't be read is refused, with the place" with scenarios {
     expect run_command("audit order.csv")
       == refusal("order.csv: line 3, column 1: each edge must be above the one before it")
     expect run_command("audit quote.csv") == refusal("quote.csv: a quote isn't closed, on line 2")
+  })
+}
+
+test "each farmer's two payments are printed" with scenarios {
+  stdout = """
+    Farmer        Litres   Old Rs   New Rs   Change
+    Asha Patil     13.50   438.64   445.85    +7.21
+    Ravi Jadhav    22.00   875.00   917.40   +42.40
+    Meena Shinde    8.75   147.15   297.31  +150.16
+    Ganesh More    15.50   239.20   228.80   -10.40  no rate for 1 delivery
+    Total          59.75  1699.99  1889.36  +189.37
+
+    """
+  with_tool(() => {
+    expect run_command("pay chart.csv milk.csv --terms terms.csv") == CommandResult { stdout }
+  })
+}
+
+test "an empty register comes to nothing" with scenarios {
+  stdout = "Farmer  Litres  Old Rs  New Rs  Change\nTotal     0.00    0.00    0.00    0.00\n"
+  with_tool(() => {
+    write_file("empty.csv", header)
+    expect run_command("pay chart.csv empty.csv") == CommandResult { stdout }
+  })
+}
+
+test "one bad row stops the run, so that nobody is paid short" with scenarios {
+  with_tool(() => {
+    write_file("zero.csv", "{header}2027-01-01,A,5,4,28\n2027-01-01,A,0,4,28\n")
+    write_file("huge.csv", "{header}2027-01-01,A,90000000000000000,4,28\n")
+    expect run_command("pay chart.csv zero.csv")
+      == refusal("zero.csv: litres: must be above 0, on line 3")
+    expect run_command("pay chart.csv huge.csv")
+      == refusal("an amount is too large to count in paise")
+    expect run_command("pay chart.csv milk.csv --terms milk.csv")
+      == refusal("milk.csv: the first row has no column named name")
+  })
+}
+
+test "a fault in the Python module isn't blamed on the register" with scenarios {
+  stderr = "milk-chart: the Python module gave no usable answer\n"
+  with_tool(() => {
+    old_module.OldModule.estimate_solids.answer_next(:ok([]))
+    expect run_command("pay chart.csv milk.csv") == CommandResult { exit_code: 3, stderr }
   })
 }
 

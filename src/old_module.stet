@@ -13,3 +13,7 @@ pub port OldModule {
 
 // The module gave no answer, or one that can't be used.
 pub data BadAnswer {}
+
+BadAnswer is Shown {
+  fn text(self) -> LogLine { "the Python module gave no usable answer" }
+}

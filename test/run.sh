@@ -22,6 +22,9 @@ expect_text() {
 expect_exit 1 "$PROGRAM" audit "$sample/chart.csv"
 expect_text out '2 reversals and 2 gaps'
 
+expect_exit 0 "$PROGRAM" pay "$sample/chart.csv" "$sample/deliveries.csv" --terms "$sample/terms.csv"
+expect_text out '1699.99  1889.36'
+
 expect_exit 2 "$PROGRAM" audit missing
 expect_text err 'no such file or folder'
 
