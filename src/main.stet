@@ -7,7 +7,7 @@ import ./chart { Chart }
 import ./chart_file
 import ./deliveries { Delivery }
 import ./old_module { BadAnswer }
-import ./payroll
+import ./payroll { Payroll }
 import ./pricing { TooLarge }
 import ./repair
 import ./report
@@ -17,16 +17,22 @@ import ./terms { Term }
 data Options { command: Command }
 
 type Command =
-  | audit(chart: cli.File)  // list the gaps and reversals, with their smallest repairs
+  | audit(chart: cli.File)   // list the gaps and reversals, with their smallest repairs
   | repair(chart: cli.File)  // print the repaired chart as CSV
-  | pay(chart: cli.File, deliveries: cli.File, PayOptions)  // print both payments for each farmer
+  | pay(Files)               // print both payments for each farmer
+  | statements(Files)        // print each farmer's deliveries, and how they were priced
 
-data PayOptions {
+data Files {
+  chart: cli.File,
+  deliveries: cli.File,
   terms: cli.File?,  // a CSV file of incentives and deductions
 }
 
 Options is cli.Cli { command as "COMMAND" }
-PayOptions is cli.Cli { terms as "--terms FILE" }
+
+Files is cli.Cli {
+  chart as "CHART", deliveries as "DELIVERIES", terms as "--terms FILE"
+}
 
 data Outcome { output: Text, exit_code: u8 = 0 }
 type BadInput { message: Text }
@@ -54,6 +60,15 @@ fn read_deliveries(file: cli.File) -> List<Delivery> {
   }
 }
 
+data Settlement { prices: Chart, terms: List<Term>, payroll: Payroll }
+
+fn settle(files: Files) -> Settlement {
+  prices = read_chart(files.chart)
+  center_terms = read_terms(files.terms)
+  lines = payroll.price_lines(prices, center_terms, read_deliveries(files.deliveries))
+  Settlement { prices, terms: center_terms, payroll: payroll.gather(lines) }
+}
+
 fn run(command: Command) -> Outcome {
   match command {
     :audit(chart) => {
@@ -63,10 +78,10 @@ fn run(command: Command) -> Outcome {
       Outcome { output: audit.report(prices, found), exit_code: if needs_repair { 1 } else { 0 } }
     }
     :repair(chart) => Outcome { output: chart_file.write(repair.repaired(read_chart(chart))) }
-    :pay(chart, register, options) => {
-      prices = read_chart(chart)
-      lines = payroll.price_lines(prices, read_terms(options.terms), read_deliveries(register))
-      Outcome { output: report.summary(payroll.gather(lines)) }
+    :pay(files) => Outcome { output: report.summary(settle(files).payroll) }
+    :statements(files) => {
+      settled = settle(files)
+      Outcome { output: report.statements(settled.payroll, settled.prices, settled.terms) }
     }
   }
 }

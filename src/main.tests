@@ -93,11 +93,45 @@ test "each farmer's two payments are printed" with scenarios {
   })
 }
 
+test "a statement shows how each delivery was priced" with scenarios {
+  register = """
+    2027-01-01,Asha,6.5,4.1,29.5
+    2027-01-01,Ganesh,7.5,2.8,26
+    2027-01-02,asha,4.25,4.5,29
+    """
+  stdout = """
+    Asha
+    Date        Litres  Fat    SNF  Chart  Plus  Less   Rate  New Rs  Old Rs  Notes
+    2027-01-01    6.50  4.1  8.596  34.00  0.00  0.30  33.70  219.05  212.55  old lookup missed the band, Chilling
+    2027-01-02    4.25  4.5  8.555  35.20  0.75  0.30  35.65  151.51    0.00  repaired cell, Chilling, Rich milk
+    Total        10.75                                        370.56  212.55
+
+    Ganesh
+    Date        Litres  Fat    SNF  Chart  Plus  Less  Rate  New Rs  Old Rs  Notes
+    2027-01-01    7.50  2.8  7.448      -  0.00  0.00  0.00    0.00    0.00  no rate for this milk
+    Total         7.50                                         0.00    0.00
+
+    """
+  with_tool(() => {
+    write_file("few.csv", "{header}{register}")
+    expect run_command("statements chart.csv few.csv --terms terms.csv") == CommandResult { stdout }
+  })
+}
+
+test "a name can't control the terminal or add a line" with scenarios {
+  with_tool(() => {
+    write_file("odd.csv", "{header}2027-01-01,\"A\x1b[2J\nB\",1,4,28\n")
+    command = each("pay", "statements")
+    expect run_command("{command} chart.csv odd.csv").stdout.contains("A\u{fffd}[2J\u{fffd}B")
+  })
+}
+
 test "an empty register comes to nothing" with scenarios {
   stdout = "Farmer  Litres  Old Rs  New Rs  Change\nTotal     0.00    0.00    0.00    0.00\n"
   with_tool(() => {
     write_file("empty.csv", header)
     expect run_command("pay chart.csv empty.csv") == CommandResult { stdout }
+    expect run_command("statements chart.csv empty.csv").stdout == "No deliveries.\n"
   })
 }
 

@@ -1,7 +1,9 @@
 // Lays the payments out for people to read.
 import unicode
-import ./payroll { Payroll, Statement, Totals }
-import ./units { Rupees }
+import ./chart { Chart }
+import ./payroll { Line, Payroll, Statement, Totals }
+import ./terms { Term }
+import ./units { Rupees, show_reading }
 
 // One row for each farmer, with both payments.
 pub fn summary(payroll: Payroll) -> Text {
@@ -31,4 +33,59 @@ fn unpriced_note(statement: Statement) -> List<Text> {
 
 fn signed(amount: Rupees) -> Text {
   if amount > 0 { "+{amount}" } else { "{amount}" }
+}
+
+// A page for each farmer, with every delivery. `prices` is the chart before its repair.
+pub fn statements(payroll: Payroll, prices: Chart, terms: [Term]) -> Text {
+  if payroll.statements.is_empty() { return "No deliveries.\n" }
+  payroll.statements.map(statement => page(statement, prices, terms)).join("\n")
+}
+
+fn page(statement: Statement, prices: Chart, terms: [Term]) -> Text {
+  var rows: List<List<Text>> = [
+    ["Date", "Litres", "Fat", "SNF", "Chart", "Plus", "Less", "Rate", "New Rs", "Old Rs", "Notes"],
+  ]
+  for line in statement.lines { rows.push(delivery_row(line, notes(line, prices, terms))) }
+  Totals { litres, old_amount, new_amount } = statement.totals
+  rows.push(["Total", "{litres}", "", "", "", "", "", "", "{new_amount}", "{old_amount}"])
+
+  // The name goes through a table too, which makes any control characters in it harmless.
+  unicode.format_table([[statement.farmer()]], [])
+    + unicode.format_table(rows, [:left] + List.filled(9, unicode.Align.right))
+}
+
+fn delivery_row(line: Line, notes: [Text]) -> List<Text> {
+  milk = line.delivery.milk
+  price = line.new_price
+  [
+    "{line.delivery.date}",
+    "{milk.litres}",
+    show_reading(milk.fat),
+    show_reading(milk.solids),
+    if price.chart_rate is some(rate) { "{rate}" } else { "-" },
+    "{price.incentives}",
+    "{price.deductions}",
+    "{price.rate}",
+    "{price.amount}",
+    "{line.old_price.amount}",
+    notes.join(", "),
+  ]
+}
+
+// Says why the two payments differ, apart from rounding.
+fn notes(line: Line, prices: Chart, terms: [Term]) -> List<Text> {
+  milk = line.delivery.milk
+  rate = line.new_price.chart_rate else return ["no rate for this milk"]
+
+  var found = List<Text>()
+  unrepaired = prices.rate(milk.fat, milk.solids)
+  if unrepaired != rate { found.push("repaired cell") }
+
+  // The old module's rate for a gap is zero.
+  if line.old_price.rate != (unrepaired else 0) { found.push("old lookup missed the band") }
+  for term in terms {
+    if term.applies_to(milk) { found.push(term.name) }
+  }
+
+  found
 }
