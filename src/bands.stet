@@ -19,6 +19,12 @@ pub fn Bands.add(edit self, edge: Percent) -> Bool {
   true
 }
 
+pub spec fn Bands.holds(self, band: Int, reading: Percent) -> Bool {
+  0 <= band < @edges.size
+    and @edges[band] <= reading
+    and (band + 1 == @edges.size or reading < @edges[band + 1])
+}
+
 // Returns the position of the reading's band, or none if it's below them all.
 pub fn Bands.find(self, reading: Percent) -> Size? {
   claim (result is none) == @edges.all(edge => reading < edge)

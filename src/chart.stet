@@ -9,11 +9,6 @@ pub data Cell { row: Size, column: Size }
 pub data Chart { fat: Bands, solids: Bands, rates: List<List<Rate?>> }
   where rates.size == fat.edges.size and every row in rates { row.size == solids.edges.size }
 
-// Returns none for milk that's below the chart.
-pub fn Chart.find_cell(self, fat: Percent, solids: Percent) -> Cell? {
-  Cell { row: try @fat.find(fat), column: try @solids.find(solids) }
-}
-
 // Returns none for milk that's below the chart or in a gap.
 pub fn Chart.rate(self, fat: Percent, solids: Percent) -> Rate? {
   // Milk that's exactly on a cell's two edges gets that cell's rate.
@@ -23,6 +18,18 @@ pub fn Chart.rate(self, fat: Percent, solids: Percent) -> Rate? {
     }
   }
 
-  cell = try @find_cell(fat, solids)
-  @rates[cell.row][cell.column]
+  // So does all other milk in the cell, and milk that's below the chart gets no rate.
+  claim every row in 0..@fat.edges.size {
+    every column in 0..@solids.edges.size {
+      if @fat.holds(row, fat) and @solids.holds(column, solids) { result == @rates[row][column] }
+    }
+  }
+
+  claim if @fat.edges.all(edge => fat < edge) or @solids.edges.all(edge => solids < edge) {
+    result is none
+  }
+
+  row = try @fat.find(fat)
+  column = try @solids.find(solids)
+  @rates[row][column]
 }
