@@ -24,3 +24,18 @@ The spec gives no formula, file format or terms, so these are the choices that w
 4. A reading exactly on a band's lower edge gets that band.
 5. My statement equals the sum of my deliveries, in paise, with none left out or counted twice.
 6. I never owe money for bringing milk.
+
+## Other rules
+- One bad row stops the run, and nothing is printed but the error. So does an amount that's too
+  large to count in 64 bits of paise.
+- Numbers in the files are never rounded. A band's edge may have four decimal places, and all others
+  two. A delivery is refused if its fat and estimated SNF come to more than 100%.
+- A farmer is known by name, whatever its case or the spaces around it. Two farmers with one name
+  need something to tell them apart, such as a member number after it.
+- Every row is a delivery, even if it repeats another, and the whole file is one pay period.
+- Farmers are listed in the order of their first rows, and deliveries in the file's order.
+- Terms add up, so two incentives for fat both apply to milk that reaches both thresholds.
+- Blank rows, extra columns in deliveries and terms, and the case of their headings are ignored.
+- A rate of 0 is a rate and not a gap, so terms apply to it. Equal rates aren't a reversal.
+- A gap that can't be repaired is listed by every audit, but doesn't make it exit with 1.
+- The repaired chart's corner cell is always `fat/snf`.
