@@ -35,7 +35,10 @@ The spec gives no formula, file format or terms, so these are the choices that w
 - Every row is a delivery, even if it repeats another, and the whole file is one pay period.
 - Farmers are listed in the order of their first rows, and deliveries in the file's order.
 - Terms add up, so two incentives for fat both apply to milk that reaches both thresholds.
-- Blank rows, extra columns in deliveries and terms, and the case of their headings are ignored.
+- Blank rows are ignored in all three files, even above the headings, and whatever their length.
+  They still count toward an error's line number.
+- Extra columns in deliveries and terms, and the case of their headings, are ignored. Only a column
+  that's used can't be repeated.
 - A rate of 0 is a rate and not a gap, so terms apply to it. Equal rates aren't a reversal.
 - A gap that can't be repaired is listed by every audit, but doesn't make it exit with 1.
 - The repaired chart's corner cell is always `fat/snf`.

@@ -3,6 +3,7 @@
 import csv
 import ./bands { Bands }
 import ./chart { Chart }
+import ./records
 import ./units { Percent, Rate, Reading, Rupees, show_reading }
 
 pub table Problem | message: Str {
@@ -22,16 +23,14 @@ InvalidChart is Shown {
 
 pub fn read(text: Str) -> Chart {
   var reader = csv.reader(text, ',')
-  if not reader.next() or reader.row.size < 2 { fail invalid(reader, 1, :no_bands) }
+  if not next_row(edit reader) or reader.row.size < 2 { fail invalid(reader, 1, :no_bands) }
 
   var solids = Bands.new()
   for column in 1..reader.row.size { add_edge(edit solids, reader, column) }
 
   var fat = Bands.new(), rates = List<List<Rate?>>()
   width = reader.row.size
-  while reader.next() {
-    // A spreadsheet saves a blank row as a line of commas.
-    if reader.row.all(cell => cell.is_blank()) { continue }
+  while next_row(edit reader) {
     if reader.row.size != width {
       fail invalid(reader, min(reader.row.size, width), :row_length)
     }
@@ -42,6 +41,15 @@ pub fn read(text: Str) -> Chart {
 
   if rates.is_empty() { fail invalid(reader, 0, :no_bands) }
   Chart { fat, solids, rates }
+}
+
+// Moves to the next row that isn't blank, or returns false if there's none.
+fn next_row(edit reader: csv.Reader) -> Bool {
+  while reader.next() {
+    if not records.is_blank(reader.row) { return true }
+  }
+
+  false
 }
 
 fn add_edge(edit bands: Bands, reader: csv.Reader, column: Int) {

@@ -10,6 +10,13 @@ test "a chart is read with its gaps, and looked up by exact bands" {
   expect prices.rate(4.1, 7.9) is none
 }
 
+test "a blank row is ignored wherever it is, and counts toward the line number" {
+  blank = each(",,", ",", ",,,,", " ", "\"\",\"\"")
+  expect read("{blank}\n,8,9\n{blank}\n4,1,\n{blank}") == read(",8,9\n4,1,")
+  expect read("{blank}\n,8,x") fails InvalidChart { line: 2, column: 3, problem: :bad_edge }
+  expect read(blank) fails InvalidChart { problem: :no_bands, .. }
+}
+
 test "a chart with no bands is refused" {
   expect read(each("", "fat\n4.0\n", "fat,8.0\n")) fails InvalidChart { problem: :no_bands, .. }
 }

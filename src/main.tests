@@ -93,6 +93,17 @@ test "each farmer's two payments are printed" with scenarios {
   })
 }
 
+test "a row of commas at the top of each file changes nothing" with scenarios {
+  with_tool(() => {
+    command = "statements chart.csv milk.csv --terms terms.csv"
+    stdout = run_command(command).stdout
+    write_file("chart.csv", concat([",,,,,\r\n", sample_chart]))
+    write_file("milk.csv", concat(["\u{feff},,,,\r\n", sample_deliveries]))
+    write_file("terms.csv", concat([",,,,\r\n", sample_terms]))
+    expect run_command(command) == CommandResult { stdout }
+  })
+}
+
 test "a statement shows how each delivery was priced" with scenarios {
   register = """
     2027-01-01,Asha,6.5,4.1,29.5

@@ -7,20 +7,49 @@ MissingColumn is Shown {
   fn text(self) -> Text { "the first row has no column named {@name}" }
 }
 
-// Returns each record with its line number. Blank rows, spaces around a cell and the case of a
-// heading are ignored.
+// A spreadsheet saves a blank row as a line of commas.
+pub fn is_blank(row: [Text]) -> Bool { row.all(cell => cell.is_blank()) }
+
+// Returns each record with its line number. Blank rows, extra columns, spaces around a cell and the
+// case of a heading are ignored.
 pub fn read<T: csv.Csv + Owned>(text: Str) -> List<(Size, T)> {
-  var reader = csv.named_reader(text, ',')
-  reader.rename_columns(name => name.trim().lower_ascii())
-  for name in csv.column_names<T>() {
+  columns = csv.column_names<T>()
+  tidy = tidied(text, columns)
+  var reader = csv.named_reader(tidy, ',')
+  for name in columns {
     if not reader.names.has(name) { fail MissingColumn { name } }
   }
 
   var found = List<(Size, T)>()
   while reader.next() {
-    if reader.row.all(cell => cell.is_blank()) { continue }
     found.push((reader.line, reader.decode<T>(csv.RecordOptions { trim_cells: true })))
   }
 
   found
+}
+
+// A named reader would take a blank first row for the headings, and refuse a blank row of another
+// length, or two extra columns with one name. So this empties the blank rows and the extra
+// headings. Every other row stays on its line, which errors refer to.
+fn tidied(text: Str, columns: [Text]) -> Text {
+  var reader = csv.reader(text, ','), tidy = "", next_line = 1
+  while reader.next() {
+    if is_blank(reader.row) { continue }
+    start = tidy.size
+    for _ in next_line..reader.line { tidy.push('\n') }
+    if start == 0 {
+      csv.add_exact_row(edit tidy, reader.row.map(cell => heading(cell, columns)), ',', :lf)
+    } else {
+      csv.add_exact_row(edit tidy, reader.row, ',', :lf)
+    }
+
+    next_line += tidy.bytes[start..].count(byte => byte == '\n')
+  }
+
+  tidy
+}
+
+fn heading(cell: Str, columns: [Text]) -> Text {
+  name = cell.trim().lower_ascii()
+  if columns.has(name) { name } else { "" }
 }

@@ -1,0 +1,56 @@
+data Can { owner: Text, litres: Int }
+Can is csv.Csv
+
+fn can(owner: Str, litres: Int) -> Can { Can { owner, litres } }
+
+test "a blank row is ignored wherever it is, and counts toward the line number" {
+  blank = each(",", ",,,", " ", "\u{a0},\t", "\"\",\"\"")
+  expect read<Can>("{blank}\nowner,litres\nA,1\n{blank}\nB,2\n{blank}")
+    == [(3, can("A", 1)), (5, can("B", 2))]
+  expect read<Can>("{blank}\nowner,litres\n{blank}\nA,x") fails csv.RecordError { line: 4, .. }
+  expect read<Can>(blank) fails MissingColumn { name: "owner" }
+}
+
+test "a row that's only partly blank is refused, and not dropped" {
+  expect read<Can>("owner,litres\nA,") fails csv.RecordError { line: 2, .. }
+  expect read<Can>("owner,litres,note\n,,spilt") fails csv.RecordError { line: 2, .. }
+}
+
+test "a row that's short or long is refused" {
+  row = each("A", "A,1,5")
+  expect read<Can>(",\nowner,litres\n{row}") fails csv.ParseError {
+    line: 3,
+    kind: :wrong_cell_count,
+  }
+}
+
+test "extra columns may share a name, but one that's used may not" {
+  expect read<Can>("note,Owner,note, LITRES,Note\nx,A,y,1,z") == [(2, can("A", 1))]
+  expect read<Can>("owner,litres,Litres\nA,1,2") fails csv.ParseError {
+    kind: :duplicate_column,
+    ..,
+  }
+}
+
+test "line breaks inside quotes are kept, and count toward the line number" {
+  text = "owner,litres,\"a\nnote\"\n\"A\n,,\nB\",1,\n\"\n\",,\nC,2,"
+  expect read<Can>(text) == [(3, can("A\n,,\nB", 1)), (8, can("C", 2))]
+}
+
+type SheetRow = filled(owner: Text, litres: Int) | commas(u8)
+
+test "each row that isn't blank is read once, with its line" (rows: List<SheetRow>, crlf: Bool) {
+  ending: csv.LineEnding = if crlf { :crlf } else { :lf }
+  var text = "owner,litres{ending.text()}", expected = List<(Size, Can)>()
+  for row in rows {
+    match row {
+      :filled(owner, litres) => {
+        expected.push((text.count("\n") + 1, can("<{owner}>", litres)))
+        csv.add_exact_row(edit text, ["<{owner}>", "{litres}"], ',', ending)
+      }
+      :commas(count) => text.add(",".repeat(count) + ending.text())
+    }
+  }
+
+  expect read<Can>(text) == expected
+}
