@@ -13,11 +13,7 @@ pub data TooLarge {}
 spec fn paise_for(terms: [Term], kind: Kind, milk: Milk) -> Int {
   claim result >= 0
 
-  terms.sum(term => if term.kind == kind and term.applies_to(milk) {
-    term.per_litre.units
-  } else {
-    0
-  })
+  terms.sum(term => if term.kind == kind and term.is_due(milk) { term.per_litre.units } else { 0 })
 }
 
 spec fn paise_per_litre(prices: Chart, terms: [Term], milk: Milk) -> Int {
@@ -81,4 +77,14 @@ pub proof fn better_milk_never_earns_less(
 
   claim paise_due(repair.repaired(prices), terms, poorer)
     <= paise_due(repair.repaired(prices), terms, better)
+
+  // The chart's rate doesn't fall, the incentives don't shrink and the deductions don't grow.
+  mended = repair.repaired(prices)
+  prove repair.at_most(
+    mended.rate(poorer.fat, poorer.solids),
+    mended.rate(better.fat, better.solids),
+  )
+  prove paise_for(terms, :incentive, poorer) <= paise_for(terms, :incentive, better)
+  prove paise_for(terms, :deduction, poorer) >= paise_for(terms, :deduction, better)
+  prove 0 <= paise_per_litre(mended, terms, poorer) <= paise_per_litre(mended, terms, better)
 }

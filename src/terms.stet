@@ -1,15 +1,37 @@
 // The center's incentives and deductions, each of which is an amount per litre.
 import csv
 import ./records
-import ./units { Entry, Litres, Milk, Percent, PercentEntry, Rate, to_percent }
+import ./units { Entry, Litres, Milk, Percent, PercentEntry, Rate, is_same_number, to_percent }
 
 pub type Kind = incentive | deduction
 pub type Threshold = fat(Percent) | solids(Percent) | litres(Litres)
 pub data Term { name: Text, kind: Kind, per_litre: Rate, threshold: Threshold? }
 
 // An incentive applies from its threshold up, and a deduction below it. So there's no way to write
-// a term that favors poorer milk.
+// a term that favors poorer milk. Claims use this and not `applies_to`, so that one slip can't
+// change both sides.
+pub spec fn Term.is_due(self, milk: Milk) -> Bool {
+  match (@kind, @threshold) {
+    (_, none) => true
+    (:incentive, some(:fat(from))) => from <= milk.fat
+    (:incentive, some(:solids(from))) => from <= milk.solids
+    (:incentive, some(:litres(from))) => from <= milk.litres
+    (:deduction, some(:fat(below))) => milk.fat < below
+    (:deduction, some(:solids(below))) => milk.solids < below
+    (:deduction, some(:litres(below))) => milk.litres < below
+  }
+}
+
 pub fn Term.applies_to(self, milk: Milk) -> Bool {
+  claim result == @is_due(milk)
+
+  // A farmer who just reaches a threshold gets the incentive, and isn't charged the deduction.
+  claim if @threshold == :fat(milk.fat)
+      or @threshold == :solids(milk.solids)
+      or @threshold == :litres(milk.litres) {
+    result == (@kind is :incentive)
+  }
+
   threshold = @threshold else return true
   is_reached = match threshold {
     :fat(least) => milk.fat >= least
@@ -47,6 +69,18 @@ pub fn read(text: Str) -> List<Term> {
 }
 
 fn read_threshold(row: Row) -> Threshold? {
+  // The threshold is the row's own number, on the measure that the row names.
+  claim if succeeds {
+    match result {
+      none => row.measure is none and row.threshold is none
+      some(:fat(percent)) =>
+        row.measure == :fat and row.threshold is some(number) and is_same_number(percent, number)
+      some(:solids(percent)) =>
+        row.measure == :snf and row.threshold is some(number) and is_same_number(percent, number)
+      some(:litres(litres)) => row.measure == :litres and row.threshold == litres
+    }
+  }
+
   if row.measure is none and row.threshold is none { return none }
   measure = row.measure else fail Problem.half_given
   number = row.threshold else fail Problem.half_given

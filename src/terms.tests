@@ -10,6 +10,23 @@ test "milk exactly on a threshold gets the incentive, and not the deduction" {
   expect applies("A,deduction,1,{above}", milk) and not applies("A,incentive,1,{above}", milk)
 }
 
+test "milk that's short of a threshold by the least amount hasn't reached it" {
+  milk = Milk { litres: 9.99, fat: 4.4999, solids: 8.2999 }
+  threshold = each("fat,4.5", "snf,8.3", "litres,10")
+  expect applies("A,deduction,1,{threshold}", milk)
+    and not applies("A,incentive,1,{threshold}", milk)
+}
+
+test "a threshold may be at either end of its range" {
+  rows = "A,incentive,0,fat,0\nB,deduction,1.5,snf,100\nC,incentive,2,litres,0.01\nD,incentive,3,litres,101"
+  expect read("{header}{rows}") == [
+    Term { name: "A", kind: :incentive, per_litre: 0, threshold: :fat(0) },
+    Term { name: "B", kind: :deduction, per_litre: 1.5, threshold: :solids(100) },
+    Term { name: "C", kind: :incentive, per_litre: 2, threshold: :litres(0.01) },
+    Term { name: "D", kind: :incentive, per_litre: 3, threshold: :litres(101) },
+  ]
+}
+
 test "a term with no threshold always applies" (milk: Milk) {
   expect applies("A,incentive,1,,", milk) and applies("A,deduction,1,,", milk)
 }

@@ -15,7 +15,16 @@ pub type Litres = Entry where it > 0, "must be above 0"
 
 pub type PercentEntry = Entry where 0 <= it <= 100, "must be a percentage from 0 to 100"
 
-pub fn to_percent(entry: PercentEntry) -> Percent { Reading.units(entry.units * 100) }
+// A reading counts ten-thousandths, and an entry counts hundredths.
+pub spec fn is_same_number(reading: Reading, entry: Entry) -> Bool {
+  reading.units * 100 == entry.units * 10_000
+}
+
+pub fn to_percent(entry: PercentEntry) -> Percent {
+  claim is_same_number(result, entry)
+
+  Reading.units(entry.units * 100)
+}
 
 // What a delivery is paid by.
 pub data Milk { litres: Litres, fat: Percent, solids: Percent }
