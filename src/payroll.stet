@@ -46,8 +46,8 @@ pub fn price_lines(prices: Chart, terms: [Term], register: [Delivery]) -> List<L
   claim if succeeds {
     result.size == register.size and every at, line in result {
       line.delivery == register[at]
-        and line.new_price.amount.units
-          == pricing.paise_due(repair.repaired(prices), terms, line.delivery.milk)
+        and line.new_price.is_right(repair.repaired(prices), terms, line.delivery.milk)
+        and line.new_price.adds_up(line.delivery.milk.litres)
     }
   }
 

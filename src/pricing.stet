@@ -2,7 +2,7 @@
 import ./chart { Chart }
 import ./repair
 import ./terms { Kind, Term }
-import ./units { Milk, Rate, Rupees }
+import ./units { Litres, Milk, Rate, Rupees }
 
 // All but the amount are per litre. `deductions` is what was taken, which may be less than is due.
 pub data Price { chart_rate: Rate?, incentives: Rate, deductions: Rate, rate: Rate, amount: Rupees }
@@ -26,8 +26,30 @@ pub spec fn paise_due(prices: Chart, terms: [Term], milk: Milk) -> Int {
   (paise_per_litre(prices, terms, milk) * milk.litres.units + 50) / 100
 }
 
+// Every figure is the one that the chart and the terms give for this milk.
+pub spec fn Price.is_right(self, prices: Chart, terms: [Term], milk: Milk) -> Bool {
+  @chart_rate == prices.rate(milk.fat, milk.solids)
+    and @rate.units == paise_per_litre(prices, terms, milk)
+    and @amount.units == paise_due(prices, terms, milk)
+    and if @chart_rate is some(rate) {
+      @incentives.units == paise_for(terms, :incentive, milk)
+        and @deductions.units
+          == min(paise_for(terms, :deduction, milk), rate.units + @incentives.units)
+    } else {
+      @incentives == 0 and @deductions == 0
+    }
+}
+
+// What a farmer can check by hand, from the row alone: Chart + Plus - Less = Rate, and Rate times
+// Litres is within half a paisa of the amount. An exact half is never the farmer's loss.
+pub spec fn Price.adds_up(self, litres: Litres) -> Bool {
+  (@chart_rate?.units else 0) + @incentives.units - @deductions.units == @rate.units
+    and -50 < 100 * @amount.units - @rate.units * litres.units <= 50
+}
+
 pub fn price(prices: Chart, terms: [Term], milk: Milk) -> Price {
-  claim if succeeds { result.amount.units == paise_due(prices, terms, milk) }
+  claim if succeeds { result.is_right(prices, terms, milk) }
+  claim if succeeds { result.adds_up(milk.litres) }
 
   // Nobody owes money for bringing milk.
   claim if succeeds { result.amount >= 0 }
