@@ -51,6 +51,16 @@ pub fn price_lines(prices: Chart, terms: [Term], register: [Delivery]) -> List<L
     }
   }
 
+  // Each delivery gets its own old price, and not a neighbor's.
+  claim if succeeds {
+    any old_pricing.price_all(old_chart, asked) returned answers {
+      old_chart == prices
+        and asked == register
+        and answers.size == result.size
+        and every at, line in result { line.old_price == answers[at] }
+    }
+  }
+
   repaired = repair.repaired(prices)
   old_prices = old_pricing.price_all(prices, register)
   var lines = List<Line>()
@@ -83,17 +93,25 @@ pub fn gather(lines: [Line]) -> Payroll {
   }
 
   claim if succeeds { adds_up(result.totals, lines) }
+  claim if succeeds { come_to(result.statements, result.totals) }
+
+  // No farmer is paid twice.
   claim if succeeds {
-    result.statements.sum(statement => statement.totals.new_amount.units)
-      == result.totals.new_amount.units
+    every later, statement in result.statements {
+      every earlier in result.statements[..later] {
+        earlier.lines[0].delivery.farmer_key != statement.lines[0].delivery.farmer_key
+      }
+    }
   }
+
+  // Deliveries are only refused if one of the center's totals is too large to hold.
+  claim if totals_fit(lines) { never fails }
 
   var by_farmer = Map<Text, Statement>(), totals = no_totals
   for at, line in lines {
     invariant adds_up(totals, lines[..at])
     invariant by_farmer.values().sum(statement => statement.lines.size) == at
-    invariant by_farmer.values().sum(statement => statement.totals.new_amount.units)
-      == totals.new_amount.units
+    invariant come_to(by_farmer.values(), totals)
     invariant every earlier in lines[..at] { by_farmer.has(earlier.delivery.farmer_key) }
     invariant every key, statement in by_farmer {
       statement.lines[0].delivery.farmer_key == key
@@ -116,4 +134,17 @@ pub fn gather(lines: [Line]) -> Payroll {
 
 spec fn lines_of(farmer_key: Text, lines: [Line]) -> [Line] {
   lines.filter(line => line.delivery.farmer_key == farmer_key)
+}
+
+spec fn come_to(statements: [Statement], totals: Totals) -> Bool {
+  statements.sum(statement => statement.totals.litres.units) == totals.litres.units
+    and statements.sum(statement => statement.totals.old_amount.units) == totals.old_amount.units
+    and statements.sum(statement => statement.totals.new_amount.units) == totals.new_amount.units
+}
+
+spec fn totals_fit(lines: [Line]) -> Bool {
+  lines.all(line => line.old_price.amount >= 0 and line.new_price.amount >= 0)
+    and lines.sum(line => line.delivery.milk.litres.units) <= Int.max_value()
+    and lines.sum(line => line.old_price.amount.units) <= Int.max_value()
+    and lines.sum(line => line.new_price.amount.units) <= Int.max_value()
 }

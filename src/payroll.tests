@@ -21,6 +21,22 @@ test "a farmer has one statement, however the name's letters are cased" {
     == ["Ravi 5.00", "Asha 2.00"]
 }
 
+test "the center's totals are those of all its farmers" {
+  payroll = payroll_for("2027-01-01,A,10,5.5,28\n2027-01-01,B,0.5,4,28\n2027-01-02,A,2,3,28")
+  expect payroll.statements.map(statement => statement.totals) == [
+    Totals { litres: 12, old_amount: 300.00, new_amount: 333.30 },
+    Totals { litres: 0.5, old_amount: 16.66, new_amount: 16.67 },
+  ]
+  expect payroll.totals == Totals { litres: 12.5, old_amount: 316.66, new_amount: 349.97 }
+}
+
+test "the center's total is refused if it's too large to hold, though each farmer's fits" {
+  // One case overflows the amounts, and the other only the litres, of milk that has no rate.
+  milk = each("2000000000000000,4,28", "90000000000000000,3,28")
+  expect payroll_for("2027-01-01,A,{milk}") succeeds
+  expect payroll_for("2027-01-01,A,{milk}\n2027-01-01,B,{milk}") fails TooLarge {}
+}
+
 test "a total that's too large to hold is refused" {
   expect payroll_for("2027-01-01,A,2000000000000000,4,28\n".repeat(2)) fails TooLarge {}
 }
