@@ -30,6 +30,42 @@ spec fn lists_faults_before(found: [Finding], prices: Chart, row: Int, column: I
   }
 }
 
+// The finding tells the truth about its cell, in the chart as it stands and in the mended one.
+spec fn is_true(finding: Finding, prices: Chart, mended: Chart) -> Bool {
+  cell = finding.cell
+  prices.has(cell) and mended.has(cell) and match finding.fault {
+    :reversal(rate, source) => prices.rate_in(cell) == rate
+      and rate < source.rate
+      and mended.rate_in(cell) == source.rate
+      and is_poorer_cell(source, cell, prices)
+    :gap(source) => prices.rate_in(cell) is none
+      and mended.rate_in(cell) == source.rate
+      and is_poorer_cell(source, cell, prices)
+    :open_gap => prices.rate_in(cell) is none and mended.rate_in(cell) is none
+  }
+}
+
+// The source is another cell, with no more fat and no more solids, and it does pay that rate.
+spec fn is_poorer_cell(source: Source, cell: Cell, prices: Chart) -> Bool {
+  source.cell != cell
+    and source.cell.row <= cell.row
+    and source.cell.column <= cell.column
+    and prices.has(source.cell)
+    and prices.rate_in(source.cell) == source.rate
+}
+
+spec fn is_before(cell: Cell, row: Int, column: Int) -> Bool {
+  cell.row < row or (cell.row == row and cell.column < column)
+}
+
+spec fn is_in_order(found: [Finding]) -> Bool {
+  every later in 0..found.size {
+    every earlier in 0..later {
+      is_before(found[earlier].cell, found[later].cell.row, found[later].cell.column)
+    }
+  }
+}
+
 pub fn findings(prices: Chart) -> List<Finding> {
   // Every faulty cell is listed, and no other.
   claim every row in 0..prices.fat.edges.size {
@@ -38,15 +74,49 @@ pub fn findings(prices: Chart) -> List<Finding> {
     }
   }
 
+  // Cells are listed a row at a time, so none is listed twice.
+  claim is_in_order(result)
+
+  // Each has the right kind of fault, and its repair is the rate in the repaired chart.
+  claim every finding in result { is_true(finding, prices, repair.repaired(prices)) }
+
+  // Something needs repair exactly when better milk earns less somewhere.
+  claim result.any(finding => finding.needs_repair()) == not repair.never_falls(prices)
+
+  spec mended = repair.repaired(prices)
   var found = List<Finding>()
   for row, sources in repair.best_sources(prices) {
     invariant lists_faults_before(found, prices, row, 0)
+    invariant is_in_order(found)
+    invariant every finding in found {
+      is_before(finding.cell, row, 0) and is_true(finding, prices, mended)
+    }
 
     for column, best in sources {
       invariant lists_faults_before(found, prices, row, column)
+      invariant is_in_order(found)
+      invariant every finding in found {
+        is_before(finding.cell, row, column) and is_true(finding, prices, mended)
+      }
 
       if fault_of(prices.rates[row][column], best) is some(fault) {
         found.push(Finding { cell: Cell { row, column }, fault })
+      }
+    }
+  }
+
+  prove if not found.any(finding => finding.needs_repair()) {
+    every row in 0..prices.fat.edges.size {
+      every column in 0..prices.solids.edges.size {
+        if is_listed(found, row, column) { mended.rates[row][column] is none }
+      }
+    }
+  }
+
+  prove every row in 0..prices.fat.edges.size {
+    every column in 0..prices.solids.edges.size {
+      if mended.rates[row][column] is none {
+        repair.covers(prices.rates[row][column], prices, row, column)
       }
     }
   }

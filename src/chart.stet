@@ -9,6 +9,16 @@ pub data Cell { row: Size, column: Size }
 pub data Chart { fat: Bands, solids: Bands, rates: List<List<Rate?>> }
   where rates.size == fat.edges.size and every row in rates { row.size == solids.edges.size }
 
+pub spec fn Chart.has(self, cell: Cell) -> Bool {
+  cell.row < @fat.edges.size and cell.column < @solids.edges.size
+}
+
+pub spec fn Chart.rate_in(self, cell: Cell) -> Rate? {
+  require @has(cell)
+
+  @rates[cell.row][cell.column]
+}
+
 // Returns none for milk that's below the chart or in a gap.
 pub fn Chart.rate(self, fat: Percent, solids: Percent) -> Rate? {
   // Milk that's exactly on a cell's two edges gets that cell's rate.

@@ -69,14 +69,21 @@ fn settle(files: Files) -> Settlement {
   Settlement { prices, terms: center_terms, payroll: payroll.gather(lines) }
 }
 
+fn audit_outcome(prices: Chart) -> Outcome {
+  // The audit passes a chart exactly when better milk never earns less in it.
+  claim result.exit_code == if repair.never_falls(prices) { 0 } else { 1 }
+
+  // That's also when a repair would change nothing.
+  claim (result.exit_code == 0) == (repair.repaired(prices) == prices)
+
+  found = audit.findings(prices)
+  needs_repair = found.any(finding => finding.needs_repair())
+  Outcome { output: audit.report(prices, found), exit_code: if needs_repair { 1 } else { 0 } }
+}
+
 fn run(command: Command) -> Outcome {
   match command {
-    :audit(chart) => {
-      prices = read_chart(chart)
-      found = audit.findings(prices)
-      needs_repair = found.any(finding => finding.needs_repair())
-      Outcome { output: audit.report(prices, found), exit_code: if needs_repair { 1 } else { 0 } }
-    }
+    :audit(chart) => audit_outcome(read_chart(chart))
     :repair(chart) => Outcome { output: chart_file.write(repair.repaired(read_chart(chart))) }
     :pay(files) => Outcome { output: report.summary(settle(files).payroll) }
     :statements(files) => {
