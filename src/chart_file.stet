@@ -21,53 +21,135 @@ InvalidChart is Shown {
   fn text(self) -> Text { "line {@line}, column {@column}: {@problem.message}" }
 }
 
-pub fn read(text: Str) -> Chart {
-  var reader = csv.reader(text, ',')
-  if not next_row(edit reader) or reader.row.size < 2 { fail invalid(reader, 1, :no_bands) }
+data Row { line: Size, cells: List<Text> }
 
-  var solids = Bands.new()
-  for column in 1..reader.row.size { add_edge(edit solids, reader, column) }
+spec fn spells_edge(cell: Str, edge: Percent) -> Bool { Reading.read(cell.trim()) == edge }
 
-  var fat = Bands.new(), rates = List<List<Rate?>>()
-  width = reader.row.size
-  while next_row(edit reader) {
-    if reader.row.size != width {
-      fail invalid(reader, min(reader.row.size, width), :row_length)
+spec fn spells_rate(cell: Str, rate: Rate?) -> Bool {
+  if rate is some(number) { Rupees.read(cell.trim()) == number } else { cell.trim() == "" }
+}
+
+spec fn spells_heading(cells: [Text], edges: [Percent]) -> Bool {
+  cells.size == edges.size + 1
+    and every column, edge in edges { spells_edge(cells[column + 1], edge) }
+}
+
+spec fn spells_rates(cells: [Text], rates: [Rate?]) -> Bool {
+  cells.size == rates.size + 1
+    and every column, rate in rates { spells_rate(cells[column + 1], rate) }
+}
+
+spec fn spells_band(cells: [Text], edge: Percent, rates: [Rate?]) -> Bool {
+  spells_rates(cells, rates) and spells_edge(cells[0], edge)
+}
+
+spec fn has_bands(prices: Chart) -> Bool {
+  prices.fat.edges.size > 0 and prices.solids.edges.size > 0
+}
+
+// The rows have each of the chart's edges and rates, exactly and in its place, and nothing more.
+spec fn spells(rows: [Row], prices: Chart) -> Bool {
+  has_bands(prices)
+    and rows.size == prices.fat.edges.size + 1
+    and spells_heading(rows[0].cells, prices.solids.edges)
+    and every at, edge in prices.fat.edges {
+      spells_band(rows[at + 1].cells, edge, prices.rates[at])
     }
+}
 
-    add_edge(edit fat, reader, 0)
-    rates.push(List.filled_by(width - 1, column => read_rate(reader, column + 1)))
+pub fn read(text: Str) -> Chart { from_rows(filled_rows(text)) }
+
+fn filled_rows(text: Str) -> List<Row> {
+  var reader = csv.reader(text, ','), rows = List<Row>()
+  while reader.next() {
+    if not records.is_blank(reader.row) { rows.push(Row { line: reader.line, cells: reader.row }) }
   }
 
-  if rates.is_empty() { fail invalid(reader, 0, :no_bands) }
+  rows
+}
+
+fn from_rows(rows: [Row]) -> Chart {
+  claim if succeeds { spells(rows, result) }
+
+  // Rows are only refused if they spell no chart.
+  claim every prices: Chart {
+    if spells(rows, prices) { never fails }
+  }
+
+  heading = rows.first() else fail InvalidChart { line: 1, column: 2, problem: :no_bands }
+  solids = read_heading(heading)
+  width = heading.cells.size
+
+  var fat = Bands.new(), rates = List<List<Rate?>>()
+  for at, row in rows[1..] {
+    invariant fat.edges.size == at and rates.size == at
+    invariant every done in 0..at {
+      rates[done].size == width - 1
+        and spells_band(rows[done + 1].cells, fat.edges[done], rates[done])
+    }
+
+    if row.cells.size != width { fail invalid(row, min(row.cells.size, width), :row_length) }
+    add_edge(edit fat, row, 0)
+    rates.push(read_rates(row))
+  }
+
+  if rates.is_empty() { fail invalid(heading, 0, :no_bands) }
   Chart { fat, solids, rates }
 }
 
-// Moves to the next row that isn't blank, or returns false if there's none.
-fn next_row(edit reader: csv.Reader) -> Bool {
-  while reader.next() {
-    if not records.is_blank(reader.row) { return true }
+fn read_heading(row: Row) -> Bands {
+  claim if succeeds {
+    result.edges.size > 0 and spells_heading(row.cells, result.edges)
   }
 
-  false
+  claim every bands: Bands {
+    if bands.edges.size > 0 and spells_heading(row.cells, bands.edges) { never fails }
+  }
+
+  if row.cells.size < 2 { fail invalid(row, 1, :no_bands) }
+  var solids = Bands.new()
+  for column in 1..row.cells.size {
+    invariant spells_heading(row.cells[..column], solids.edges)
+
+    add_edge(edit solids, row, column)
+  }
+
+  solids
 }
 
-fn add_edge(edit bands: Bands, reader: csv.Reader, column: Int) {
-  number = Reading.read(reader.row[column].trim()) else fail invalid(reader, column, :bad_edge)
-  edge = Percent.of(number) else fail invalid(reader, column, :bad_edge)
-  if not bands.add(edge) { fail invalid(reader, column, :edge_order) }
+fn add_edge(edit bands: Bands, row: Row, column: Int) {
+  number = Reading.read(row.cells[column].trim()) else fail invalid(row, column, :bad_edge)
+  edge = Percent.of(number) else fail invalid(row, column, :bad_edge)
+  if not bands.add(edge) { fail invalid(row, column, :edge_order) }
 }
 
-fn read_rate(reader: csv.Reader, column: Int) -> Rate? {
-  cell = reader.row[column].trim()
+fn read_rates(row: Row) -> List<Rate?> {
+  require row.cells.size > 0
+  claim if succeeds { spells_rates(row.cells, result) }
+  claim every rates: List<Rate?> {
+    if spells_rates(row.cells, rates) { never fails }
+  }
+
+  var rates = List<Rate?>()
+  for column in 1..row.cells.size {
+    invariant spells_rates(row.cells[..column], rates)
+
+    rates.push(read_rate(row, column))
+  }
+
+  rates
+}
+
+fn read_rate(row: Row, column: Int) -> Rate? {
+  cell = row.cells[column].trim()
   if cell.is_empty() { return none }
-  number = Rupees.read(cell) else fail invalid(reader, column, :bad_rate)
-  rate = Rate.of(number) else fail invalid(reader, column, :bad_rate)
+  number = Rupees.read(cell) else fail invalid(row, column, :bad_rate)
+  rate = Rate.of(number) else fail invalid(row, column, :bad_rate)
   rate
 }
 
-fn invalid(reader: csv.Reader, column: Int, problem: Problem) -> InvalidChart {
-  InvalidChart { line: reader.line, column: column + 1, problem }
+fn invalid(row: Row, column: Int, problem: Problem) -> InvalidChart {
+  InvalidChart { line: row.line, column: column + 1, problem }
 }
 
 pub fn write(prices: Chart) -> Text {
