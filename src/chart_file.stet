@@ -1,6 +1,9 @@
 // A chart as CSV, laid out as it is on the wall. The first row has the lower edges of the solids
 // bands, and the first column has those of the fat bands. The corner is only a label.
+part chart_file_spec
+
 import csv
+import system
 import ./bands { Bands }
 import ./chart { Chart }
 import ./records
@@ -23,45 +26,39 @@ InvalidChart is Shown {
 
 data Row { line: Size, cells: List<Text> }
 
-spec fn spells_edge(cell: Str, edge: Percent) -> Bool { Reading.read(cell.trim()) == edge }
-
-spec fn spells_rate(cell: Str, rate: Rate?) -> Bool {
-  if rate is some(number) { Rupees.read(cell.trim()) == number } else { cell.trim() == "" }
-}
-
-spec fn spells_heading(cells: [Text], edges: [Percent]) -> Bool {
-  cells.size == edges.size + 1
-    and every column, edge in edges { spells_edge(cells[column + 1], edge) }
-}
-
-spec fn spells_rates(cells: [Text], rates: [Rate?]) -> Bool {
-  cells.size == rates.size + 1
-    and every column, rate in rates { spells_rate(cells[column + 1], rate) }
-}
-
-spec fn spells_band(cells: [Text], edge: Percent, rates: [Rate?]) -> Bool {
-  spells_rates(cells, rates) and spells_edge(cells[0], edge)
-}
-
-spec fn has_bands(prices: Chart) -> Bool {
+pub spec fn has_bands(prices: Chart) -> Bool {
   prices.fat.edges.size > 0 and prices.solids.edges.size > 0
 }
 
-// The rows have each of the chart's edges and rates, exactly and in its place, and nothing more.
-spec fn spells(rows: [Row], prices: Chart) -> Bool {
-  has_bands(prices)
-    and rows.size == prices.fat.edges.size + 1
-    and spells_heading(rows[0].cells, prices.solids.edges)
-    and every at, edge in prices.fat.edges {
-      spells_band(rows[at + 1].cells, edge, prices.rates[at])
-    }
+pub fn read(text: Str) -> Chart {
+  claim if succeeds { has_bands(result) }
+
+  from_rows(filled_rows(text))
 }
 
-pub fn read(text: Str) -> Chart { from_rows(filled_rows(text)) }
-
 fn filled_rows(text: Str) -> List<Row> {
+  claim every table: List<List<Text>> {
+    if holds(text, table) and has_no_blank_row(table) {
+      succeeds and result.size == table.size and every at, row in result { row.cells == table[at] }
+    }
+  }
+
   var reader = csv.reader(text, ','), rows = List<Row>()
   while reader.next() {
+    invariant not reader.has_failed()
+      and reader.separator_byte() == ','
+      and not reader.is_exact()
+      and reader.names.size == 0
+      and reader.max_cells == system.no_limit
+    invariant every table: List<List<Text>> {
+      if holds(text, table) and has_no_blank_row(table) {
+        rows.size <= table.size
+          and csv.is_table(reader.remaining(), ',', system.no_limit)
+          and csv.has_same_cells(table[rows.size..], csv.table_of(reader.remaining(), ','))
+          and every at, row in rows { row.cells == table[at] }
+      }
+    }
+
     if not records.is_blank(reader.row) { rows.push(Row { line: reader.line, cells: reader.row }) }
   }
 
@@ -69,11 +66,11 @@ fn filled_rows(text: Str) -> List<Row> {
 }
 
 fn from_rows(rows: [Row]) -> Chart {
-  claim if succeeds { spells(rows, result) }
+  claim if succeeds { spells(cells_of(rows), result) }
 
   // Rows are only refused if they spell no chart.
   claim every prices: Chart {
-    if spells(rows, prices) { never fails }
+    if spells(cells_of(rows), prices) { never fails }
   }
 
   heading = rows.first() else fail InvalidChart { line: 1, column: 2, problem: :no_bands }
@@ -153,19 +150,59 @@ fn invalid(row: Row, column: Int, problem: Problem) -> InvalidChart {
 }
 
 pub fn write(prices: Chart) -> Text {
+  // Centers save this text and pay from it. Only a chart with no bands, which `read` never gives,
+  // doesn't read back.
+  claim if has_bands(prices) { read(result) == prices }
+
+  table = to_table(prices)
   var writer = csv.Writer.for_programs(',', line_ending: :lf)
-  writer.write_cell("fat/snf")
-  for edge in prices.solids.edges { writer.write_cell(show_reading(edge)) }
-  writer.end_row()
+  for at, cells in table {
+    invariant not writer.escapes_formulas() and writer.separator_byte() == ','
+    invariant csv.is_written_table(writer.pending_text(), table[..at], ',', false)
 
-  for row, rates in prices.rates {
-    writer.write_cell(show_reading(prices.fat.edges[row]))
-    for cell in rates {
-      writer.write_cell(if cell is some(rate) { rate.text() } else { "" })
-    }
-
-    writer.end_row()
+    spec before = writer.pending_text()
+    writer.write_row(cells)
+    proof csv.written_table_grows(writer.pending_text(), before, table, at, writer)
   }
 
-  writer.take_text()
+  proof csv.written_table_reads_back(writer.pending_text(), table, ',', false)
+  text = writer.take_text()
+  prove if has_bands(prices) { read(text) == prices } by { reads_back(text, table, prices) }
+  text
+}
+
+fn to_table(prices: Chart) -> List<List<Text>> {
+  claim if has_bands(prices) { spells(result, prices) }
+  claim has_no_blank_row(result) and csv.has_valid_row_sizes(result)
+
+  var table: List<List<Text>> = [heading_cells(prices.solids.edges)]
+  for at, edge in prices.fat.edges { table.push(band_cells(edge, prices.rates[at])) }
+  table
+}
+
+fn heading_cells(edges: [Percent]) -> List<Text> {
+  claim spells_heading(result, edges) and not result[0].is_blank()
+
+  ["fat/snf"] + edges.map(edge => edge_text(edge))
+}
+
+fn band_cells(edge: Percent, rates: [Rate?]) -> List<Text> {
+  claim spells_band(result, edge, rates) and not result[0].is_blank()
+
+  [edge_text(edge)] + rates.map(rate => rate_text(rate))
+}
+
+// The short form is only used if it reads back, so no change to how readings are shown can move an
+// edge in a saved chart.
+fn edge_text(edge: Percent) -> Text {
+  claim spells_edge(result, edge) and not result.is_blank()
+
+  short = show_reading(edge)
+  if not short.is_blank() and Reading.read(short.trim()) == edge { short } else { edge.text() }
+}
+
+fn rate_text(cell: Rate?) -> Text {
+  claim spells_rate(result, cell)
+
+  if cell is some(rate) { rate.text() } else { "" }
 }

@@ -47,6 +47,19 @@ test "a chart that's written reads back the same" (edges: List<Percent>, cells: 
   expect read(write(prices)) == prices
 }
 
+test "the finest edges and the largest rate are written in full" {
+  text = "fat/snf,0.0,0.0001,10.0,99.9999,100.0\n0.0,,,,,\n4.125,0.00,0.01,,100.00,92233720368547758.07\n"
+  expect write(read(text)) == text
+}
+
+test "an edge is written in its short form, whatever its decimal places" {
+  whole = each(0, 8, 10, 99)
+  for fraction in 0..10_000 {
+    edge = Reading.units(whole * 10_000 + fraction)
+    expect edge_text(edge) == show_reading(edge)
+  }
+}
+
 test "a damaged chart is refused or repaired, without a panic" (position: u16, new_byte: u8?) {
   var input = copy "fat,8.0,8.5\n4.0,,33.10\n4.5,32,31\n".bytes
   index = Int(position) % input.size
