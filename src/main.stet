@@ -81,10 +81,17 @@ fn audit_outcome(prices: Chart) -> Outcome {
   Outcome { output: audit.report(prices, found), exit_code: if needs_repair { 1 } else { 0 } }
 }
 
+fn repair_outcome(prices: Chart) -> Outcome {
+  proved require chart_file.has_bands(prices)
+  claim chart_file.read(result.output) == repair.repaired(prices) and result.exit_code == 0
+
+  Outcome { output: chart_file.write(repair.repaired(prices)) }
+}
+
 fn run(command: Command) -> Outcome {
   match command {
     :audit(chart) => audit_outcome(read_chart(chart))
-    :repair(chart) => Outcome { output: chart_file.write(repair.repaired(read_chart(chart))) }
+    :repair(chart) => repair_outcome(read_chart(chart))
     :pay(files) => Outcome { output: report.summary(settle(files).payroll) }
     :statements(files) => {
       settled = settle(files)

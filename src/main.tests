@@ -60,6 +60,24 @@ test "a repaired chart passes the audit" with scenarios {
   })
 }
 
+test "a saved repair pays the same new amounts, and needs no more repair" with scenarios {
+  stdout = """
+    Farmer        Litres   Old Rs   New Rs  Change
+    Asha Patil     13.50   441.45   445.85   +4.40
+    Ravi Jadhav    22.00   902.00   917.40  +15.40
+    Meena Shinde    8.75   296.75   297.31   +0.56
+    Ganesh More    15.50   239.20   228.80  -10.40  no rate for 1 delivery
+    Total          59.75  1879.40  1889.36   +9.96
+
+    """
+  with_tool(() => {
+    saved = run_command("repair chart.csv").stdout
+    write_file("saved.csv", saved)
+    expect run_command("pay saved.csv milk.csv --terms terms.csv") == CommandResult { stdout }
+    expect run_command("repair saved.csv") == CommandResult { stdout: saved }
+  })
+}
+
 test "equal rates aren't a reversal" with scenarios {
   with_tool(() => {
     write_file("flat.csv", ",8,9\n4,30,30\n5,30,30\n")

@@ -65,6 +65,11 @@ pub fn repaired(prices: Chart) -> Chart {
   Chart { fat: prices.fat, solids: prices.solids, rates }
 }
 
+// So a center that saves the repaired chart, and pays from it, pays the same new amounts.
+pub proof fn a_second_repair_changes_nothing(prices: Chart) {
+  claim repaired(repaired(prices)) == repaired(prices)
+}
+
 // For each cell, finds the one that pays the most of those at or below it. A cell wins a tie with
 // the ones below it.
 pub fn best_sources(prices: Chart) -> List<List<Source?>> {
