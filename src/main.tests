@@ -147,6 +147,23 @@ test "a statement shows how each delivery was priced" with scenarios {
   })
 }
 
+test "a row adds up by hand when its deductions are cut short" with scenarios {
+  center_terms =
+    "name,kind,per_litre,measure,threshold\nFine,deduction,50,snf,8.5\nCan,incentive,1,,\n"
+  stdout = """
+    Asha
+    Date        Litres  Fat  SNF  Chart  Plus   Less  Rate  New Rs  Old Rs  Notes
+    2027-01-01    2.00  4.0  8.2  31.20  1.00  32.20  0.00    0.00   62.40  Fine, Can
+    Total         2.00                                        0.00   62.40
+
+    """
+  with_tool(() => {
+    write_file("fine.csv", center_terms)
+    write_file("one.csv", "{header}2027-01-01,Asha,2,4,28\n")
+    expect run_command("statements chart.csv one.csv --terms fine.csv") == CommandResult { stdout }
+  })
+}
+
 test "a name can't control the terminal or add a line" with scenarios {
   with_tool(() => {
     write_file("odd.csv", "{header}2027-01-01,\"A\x1b[2J\nB\",1,4,28\n")

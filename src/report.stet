@@ -16,7 +16,16 @@ pub fn summary(payroll: Payroll) -> Text {
   unicode.format_table(rows, [:left, :right, :right, :right, :right])
 }
 
+// Read as a number, the cell is exactly this figure.
+spec fn shows<D: Decimal>(cell: Str, figure: D) -> Bool { D.read(cell) == figure }
+
 fn summary_row(name: Str, totals: Totals) -> List<Text> {
+  claim result.size == 5
+    and result[0] == name
+    and shows(result[1], totals.litres)
+    and shows(result[2], totals.old_amount)
+    and shows(result[3], totals.new_amount)
+
   [
     name,
     "{totals.litres}",
@@ -46,15 +55,38 @@ fn page(statement: Statement, prices: Chart, terms: [Term]) -> Text {
     ["Date", "Litres", "Fat", "SNF", "Chart", "Plus", "Less", "Rate", "New Rs", "Old Rs", "Notes"],
   ]
   for line in statement.lines { rows.push(delivery_row(line, notes(line, prices, terms))) }
-  Totals { litres, old_amount, new_amount } = statement.totals
-  rows.push(["Total", "{litres}", "", "", "", "", "", "", "{new_amount}", "{old_amount}"])
+  rows.push(total_row(statement.totals))
 
   // The name goes through a table too, which makes any control characters in it harmless.
   unicode.format_table([[statement.farmer()]], [])
     + unicode.format_table(rows, [:left] + List.filled(9, unicode.Align.right))
 }
 
+fn total_row(totals: Totals) -> List<Text> {
+  claim result.size == 10
+    and shows(result[1], totals.litres)
+    and shows(result[8], totals.new_amount)
+    and shows(result[9], totals.old_amount)
+
+  Totals { litres, old_amount, new_amount } = totals
+  ["Total", "{litres}", "", "", "", "", "", "", "{new_amount}", "{old_amount}"]
+}
+
 fn delivery_row(line: Line, notes: [Text]) -> List<Text> {
+  // The figures that a farmer checks by hand are the ones that were proved to add up.
+  claim result.size == 11
+    and shows(result[1], line.delivery.milk.litres)
+    and (if line.new_price.chart_rate is some(rate) {
+      shows(result[4], rate)
+    } else {
+      result[4] == "-"
+    })
+    and shows(result[5], line.new_price.incentives)
+    and shows(result[6], line.new_price.deductions)
+    and shows(result[7], line.new_price.rate)
+    and shows(result[8], line.new_price.amount)
+    and shows(result[9], line.old_price.amount)
+
   milk = line.delivery.milk
   price = line.new_price
   [
