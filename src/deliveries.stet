@@ -6,7 +6,14 @@ import ./old_module { BadAnswer, OldModule, Sample }
 import ./records
 import ./units { Entry, Litres, Milk, PercentEntry, Reading, to_percent }
 
-type Name = Text where not unicode.trim(it).is_empty(), "can't be blank"
+type Name = Text where not it.is_blank(), "can't be blank"
+
+// Pasted text can carry spaces that have no width, which would split a farmer into two who look
+// alike. The joiners U+200C and U+200D stay, since they change how Indian scripts are spelled.
+fn tidy_name(name: Str) -> Text {
+  if name.is_ascii() { return unicode.trim(name) }
+  unicode.trim(name.replace("\u{200b}", "").replace("\u{2060}", "").replace("\u{feff}", ""))
+}
 
 // The corrected lactometer reading. 28.0 means a density of 1.028.
 pub type Clr = Entry where it >= 0, "can't be negative"
@@ -42,6 +49,6 @@ fn with_solids(line: Size, row: Row, estimate: F64) -> Delivery {
   if solids > 100 - fat { fail ImpossibleMilk { line } }
 
   milk = Milk { litres: row.litres, fat, solids }
-  farmer = unicode.trim(row.farmer)
+  farmer = tidy_name(row.farmer)
   Delivery { date: row.date, farmer, farmer_key: unicode.name_key(farmer), clr: row.clr, milk }
 }

@@ -33,6 +33,7 @@ test "a value that's out of range is refused, with its column" {
   (row, column) = each(
     ("2027-02-30,A,1,4,28", "date"),
     ("2027-01-01, ,1,4,28", "farmer"),
+    ("2027-01-01,\u{200b},1,4,28", "farmer"),
     ("2027-01-01,A,0,4,28", "litres"),
     ("2027-01-01,A,1.005,4,28", "litres"),
     ("2027-01-01,A,1,101,28", "fat"),

@@ -21,6 +21,22 @@ test "a farmer has one statement, however the name's letters are cased" {
     == ["Ravi 5.00", "Asha 2.00"]
 }
 
+fn statement_count(first: Str, second: Str) -> Int {
+  payroll_for("2027-01-01,{first},1,4,28\n2027-01-01,{second},1,4,28").statements.size
+}
+
+test "spaces around a name don't split a farmer, even if they can't be seen" {
+  space = each("\t", "\u{a0}", "\u{200b}", "\u{2060}", "\u{feff}", " \u{200b} ")
+  name = each("Asha", "आशा")
+  expect statement_count(name, "{space}{name}{space}") == 1
+}
+
+test "farmers whose names differ are never paid as one" {
+  (first, second) =
+    each(("Asha 1", "Asha 2"), ("Asha", "Asha Patil"), ("राम", "रमा"), ("राम", "रामू"))
+  expect statement_count(first, second) == 2
+}
+
 test "the center's totals are those of all its farmers" {
   payroll = payroll_for("2027-01-01,A,10,5.5,28\n2027-01-01,B,0.5,4,28\n2027-01-02,A,2,3,28")
   expect payroll.statements.map(statement => statement.totals) == [
