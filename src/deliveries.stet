@@ -4,7 +4,7 @@ import time
 import unicode
 import ./old_module { BadAnswer, OldModule, Sample }
 import ./records
-import ./units { Entry, Litres, Milk, PercentEntry, Reading, to_percent }
+import ./units { Entry, Litres, Milk, PercentEntry, Reading, is_same_number, to_percent }
 
 type Name = Text where not it.is_blank(), "can't be blank"
 
@@ -40,6 +40,15 @@ pub fn read(text: Str) -> List<Delivery> {
 }
 
 fn with_solids(line: Size, row: Row, estimate: F64) -> Delivery {
+  // The farmer is paid for the litres and fat that were written down, and the milk is possible.
+  claim if succeeds {
+    result.date == row.date
+      and result.clr == row.clr
+      and result.milk.litres == row.litres
+      and is_same_number(result.milk.fat, row.fat)
+      and result.milk.fat + result.milk.solids <= 100
+  }
+
   if estimate.is_nan() or estimate < 0 { fail BadAnswer {} }
 
   // The formula's true value has at most four places, so rounding to the nearest recovers it.

@@ -54,6 +54,11 @@ test "milk that's more than all solids is refused" {
   expect read("{header}2027-01-01,A,1,{readings}") fails ImpossibleMilk { line: 2 }
 }
 
+test "fat and solids may come to exactly 100%, and no more" {
+  expect read("{header}2027-01-01,A,1,4,379.2")[0].milk.solids == 96
+  expect read("{header}2027-01-01,A,1,4,379.21") fails ImpossibleMilk { line: 2 }
+}
+
 test "a blank row counts toward the line number" {
   expect read("{header},,,,\n2027-01-01,A,1,80,28") fails ImpossibleMilk { line: 3 }
 }
