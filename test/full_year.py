@@ -1,15 +1,22 @@
 #!/usr/bin/env python3
 """Runs a busy center's whole year through each command, and compares it with a plain model.
 
-The model works in exact fractions from README.md's rules, and shares no code with the program.
+The model works in exact fractions from README.md's rules, and shares no code with the program. The
+old payments come from calling the older Python module directly.
 """
 import os
 import random
+import re
 import subprocess
+import sys
 from datetime import date, timedelta
 from fractions import Fraction
 from functools import cache
 from math import floor
+
+sys.dont_write_bytecode = True
+sys.path.append(os.path.join(os.path.dirname(__file__), "..", "old"))
+import milk_rates
 
 FARMERS = 200
 TERMS = """name,kind,per_litre,measure,threshold
@@ -50,23 +57,60 @@ def chart_text(rate_at):
     return "".join(",".join(line) + "\n" for line in lines)
 
 
+old_chart = milk_rates.RateChart(
+    [float(edge) for edge in fat_edges],
+    [float(edge) for edge in snf_edges],
+    [[None if rate is None else rate / 100 for rate in rates] for rates in chart],
+)
+
+
 @cache
-def rate_for_quality(fat_text, clr_text):
-    """Returns the paise per litre before the incentive for quantity, or None if there's no rate."""
+def quality(fat_text, clr_text):
+    """Returns the SNF, the cell's rate before and after the repair, and the old lookup's rate."""
     fat = Fraction(fat_text)
     snf = Fraction(clr_text) / 4 + Fraction("0.21") * fat + Fraction("0.36")
     row = sum(edge <= fat for edge in fat_edges) - 1
     column = sum(edge <= snf for edge in snf_edges) - 1
-    if row < 0 or column < 0 or repaired(row, column) is None:
-        return None
-    return repaired(row, column) - 30 - 3100 * (snf < Fraction("7.6")) + 75 * (fat >= Fraction("4.1"))
+    old_rate = old_chart.rate(float(fat), milk_rates.estimate_snf(float(fat), float(clr_text)))
+    if row < 0 or column < 0:
+        return snf, None, None, old_rate
+    return snf, chart[row][column], repaired(row, column), old_rate
 
 
-def paise_due(litres_text, fat_text, clr_text):
-    litres, rate = Fraction(litres_text), rate_for_quality(fat_text, clr_text)
-    if rate is None:
-        return 0
-    return floor(max(rate + 25 * (litres >= 10), 0) * litres + Fraction(1, 2))
+def statement_row(day, litres_text, fat_text, clr_text):
+    """Returns the cells that a statement should have for this delivery, from Date to Notes."""
+    litres, fat = Fraction(litres_text), Fraction(fat_text)
+    snf, unrepaired, chart_rate, old_rate = quality(fat_text, clr_text)
+    old = round(100 * milk_rates.amount(float(litres), old_rate))
+    milk = [str(day), litres_text, fat_text, str(float(snf))]
+    if chart_rate is None:
+        return milk + ["-", "0.00", "0.00", "0.00", "0.00", show(old), "no rate for this milk"]
+
+    is_watered, is_rich, is_can = snf < Fraction("7.6"), fat >= Fraction("4.1"), litres >= 10
+    plus = 75 * is_rich + 25 * is_can
+    rate = max(chart_rate + plus - 30 - 3100 * is_watered, 0)
+    less = chart_rate + plus - rate
+    new = floor(rate * litres + Fraction(1, 2))
+    notes = {
+        "repaired cell": unrepaired != chart_rate,
+        "old lookup missed the band": round(100 * old_rate) != (unrepaired or 0),
+        "Chilling": True,
+        "Watered": is_watered,
+        "Rich": is_rich,
+        "Can": is_can,
+    }
+    figures = [show(figure) for figure in (chart_rate, plus, less, rate, new, old)]
+    return milk + figures + [", ".join(note for note, applies in notes.items() if applies)]
+
+
+def total(rows, column):
+    return sum(paise(row[column]) for row in rows)
+
+
+def pay_row(name, rows):
+    litres, new, old = total(rows, 1), total(rows, 8), total(rows, 9)
+    sign = "+" if new > old else "-" if new < old else ""
+    return [name, show(litres), show(old), show(new), sign + show(abs(new - old))]
 
 
 def run(*arguments, exit_code=0):
@@ -87,10 +131,10 @@ def write(name, text):
 register, due = ["date,farmer,litres,fat,clr\n"], {f"F{number}": [] for number in range(FARMERS)}
 for shift in range(2 * 365):
     day = date(2026, 1, 1) + timedelta(shift // 2)
-    for farmer, amounts in due.items():
+    for farmer, rows in due.items():
         milk = show(rng.randint(1, 400) * 5), str(rng.randint(28, 95) / 10), str(rng.randint(240, 330) / 10)
         register.append(f"{day},{farmer},{','.join(milk)}\n")
-        amounts.append(paise_due(*milk))
+        rows.append(statement_row(day, *milk))
 
 write("chart.csv", chart_text(lambda row, column: chart[row][column]))
 write("milk.csv", "".join(register))
@@ -105,21 +149,41 @@ faults = [
     for column, (snf, rate) in enumerate(zip(snf_edges, chart[row]))
     if rate is None or rate < repaired(row, column)
 ]
-assert [line.split()[:5] for line in run("audit", "chart.csv", exit_code=1).splitlines()[1:-2]] == faults
+_, *findings, _, summary = run("audit", "chart.csv", exit_code=1).splitlines()
+assert [line.split()[:5] for line in findings] == faults
 
-old_totals = {}
-for page in run("statements", "chart.csv", "milk.csv", "--terms", "terms.csv").split("\n\n"):
-    [farmer], _, *rows, total = [line.split() for line in page.splitlines()]
-    assert [paise(row[8]) for row in rows] == due[farmer], farmer
-    assert paise(total[2]) == sum(due[farmer]), farmer
-    assert paise(total[3]) == sum(paise(row[9]) for row in rows), farmer
-    old_totals[farmer] = paise(total[3])
+# Each repair names a cell for poorer milk, which does pay that rate.
+for line in findings:
+    fat, snf, _, _, repair, because = line.split(maxsplit=5)
+    if repair == "-":
+        assert because == "no poorer milk has a rate", line
+        continue
+    source_fat, source_snf = map(Fraction, re.fullmatch(f"fat (.*), SNF (.*) earns {repair}", because).groups())
+    assert source_fat <= Fraction(fat) and source_snf <= Fraction(snf), line
+    assert chart[fat_edges.index(source_fat)][snf_edges.index(source_snf)] == paise(repair), line
 
-totals = [(farmer, old_totals[farmer], sum(amounts)) for farmer, amounts in due.items()]
-totals.append(("Total", sum(old for _, old, _ in totals), sum(new for _, _, new in totals)))
-rows = [line.split() for line in run("pay", "chart.csv", "milk.csv", "--terms", "terms.csv").splitlines()[1:]]
-assert [(row[0], paise(row[2]), paise(row[3])) for row in rows] == totals
-assert all(paise(row[4]) == paise(row[3]) - paise(row[2]) for row in rows)
+gaps, raised = sum(fault[2] == "gap" for fault in faults), sum(fault[4] != "-" for fault in faults)
+assert summary == f"{len(faults) - gaps} reversals and {gaps} gaps. The smallest repair raises {raised} cells."
+
+pages = run("statements", "chart.csv", "milk.csv", "--terms", "terms.csv").split("\n\n")
+for page, (farmer, rows) in zip(pages, due.items(), strict=True):
+    name, _, *printed, totals = [line.split(maxsplit=10) for line in page.splitlines()]
+    assert name == [farmer] and printed == rows, farmer
+    assert totals == ["Total"] + [show(total(rows, column)) for column in (1, 8, 9)], farmer
+
+payments = [
+    pay_row(farmer, rows) + [f"no rate for {sum(row[4] == '-' for row in rows)} deliveries"]
+    for farmer, rows in due.items()
+]
+payments.append(pay_row("Total", [row for rows in due.values() for row in rows]))
+printed = run("pay", "chart.csv", "milk.csv", "--terms", "terms.csv").splitlines()[1:]
+assert [line.split(maxsplit=5) for line in printed] == payments
+
+# A center that saves the repair passes the audit, and pays each farmer the same new amount.
+write("saved.csv", run("repair", "chart.csv"))
+run("audit", "saved.csv")
+printed = run("pay", "saved.csv", "milk.csv", "--terms", "terms.csv").splitlines()[1:]
+assert [line.split()[3] for line in printed] == [payment[3] for payment in payments]
 
 # With no terms, the change of lookup costs nobody a paisa on any delivery.
 for line in run("statements", "chart.csv", "milk.csv").splitlines():
