@@ -88,13 +88,9 @@ pub fn findings(prices: Chart) -> List<Finding> {
   for row, sources in repair.best_sources(prices) {
     invariant lists_faults_before(found, prices, row, 0)
     invariant is_in_order(found)
-    invariant every finding in found {
-      is_before(finding.cell, row, 0) and is_true(finding, prices, mended)
-    }
 
     for column, best in sources {
       invariant lists_faults_before(found, prices, row, column)
-      invariant is_in_order(found)
       invariant every finding in found {
         is_before(finding.cell, row, column) and is_true(finding, prices, mended)
       }

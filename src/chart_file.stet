@@ -128,11 +128,7 @@ fn read_rates(row: Row) -> List<Rate?> {
   }
 
   var rates = List<Rate?>()
-  for column in 1..row.cells.size {
-    invariant spells_rates(row.cells[..column], rates)
-
-    rates.push(read_rate(row, column))
-  }
+  for column in 1..row.cells.size { rates.push(read_rate(row, column)) }
 
   rates
 }
@@ -157,7 +153,7 @@ pub fn write(prices: Chart) -> Text {
   table = to_table(prices)
   var writer = csv.Writer.for_programs(',', line_ending: :lf)
   for at, cells in table {
-    invariant not writer.escapes_formulas() and writer.separator_byte() == ','
+    // The text so far is the rows so far, in a form that the csv package can read back.
     invariant csv.is_written_table(writer.pending_text(), table[..at], ',', false)
 
     spec before = writer.pending_text()

@@ -100,13 +100,18 @@ pub proof fn better_milk_never_earns_less(
   claim paise_due(repair.repaired(prices), terms, poorer)
     <= paise_due(repair.repaired(prices), terms, better)
 
-  // The chart's rate doesn't fall, the incentives don't shrink and the deductions don't grow.
   mended = repair.repaired(prices)
+
+  // The chart's rate doesn't fall, and the incentives don't shrink.
   prove repair.at_most(
     mended.rate(poorer.fat, poorer.solids),
     mended.rate(better.fat, better.solids),
   )
   prove paise_for(terms, :incentive, poorer) <= paise_for(terms, :incentive, better)
+
+  // The deductions don't grow.
   prove paise_for(terms, :deduction, poorer) >= paise_for(terms, :deduction, better)
+
+  // So a litre earns no less, and there are no fewer litres.
   prove 0 <= paise_per_litre(mended, terms, poorer) <= paise_per_litre(mended, terms, better)
 }
