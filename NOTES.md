@@ -24,6 +24,12 @@ The spec gives no formula, file format or terms, so these are the choices that w
 4. A reading exactly on a band's lower edge gets that band.
 5. My statement equals the sum of my deliveries, in paise, with none left out or counted twice.
 6. I never owe money for bringing milk.
+7. I can check each row of my statement by hand: Chart + Plus - Less = Rate, and Rate times Litres is
+   New Rs, to the nearest paisa.
+8. The statements add up to the center's totals, in litres, old rupees and new rupees.
+9. The audit lists each faulty cell once, with the rate that `repair` gives it, and exits with 1
+   exactly when there's a cell to raise.
+10. What `repair` prints reads back as the same chart, so it's safe to save it and pay from it.
 
 ## Other rules
 - One bad row stops the run, and nothing is printed but the error. So does an amount that's too
@@ -43,3 +49,4 @@ The spec gives no formula, file format or terms, so these are the choices that w
 - A rate of 0 is a rate and not a gap, so terms apply to it. Equal rates aren't a reversal.
 - A gap that can't be repaired is listed by every audit, but doesn't make it exit with 1.
 - The repaired chart's corner cell is always `fat/snf`.
+- With a saved repair as the chart, the new payments stay the same, but the old ones use its rates.

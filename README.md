@@ -52,23 +52,56 @@ paisa, with a half going to the farmer. It never earns less than zero, and milk 
 nothing.
 
 ## What's proved
+These hold for every chart, set of terms and list of deliveries, in a run that finishes.
+
+**The chart**
 - In a repaired chart, more fat or more solids never lowers the rate, and no cell is below its old
   rate. No other chart that meets those two rules pays less in any cell. A gap counts as lower than
   any rate.
-- The audit finds every gap and reversal, and no other cell.
 - A reading gets the band that it's in, and one exactly on a lower edge gets that band.
-- Each delivery's new amount follows the rule above, on the repaired chart, and is never negative.
-  Whatever the chart and terms, more or better milk never earns less.
-- Each statement equals the sum of its deliveries in paise, old and new. It has all of one farmer's
-  deliveries and no others, and the statements' new amounts add up to the center's total.
+- What `repair` prints reads back as exactly the repaired chart, and a second repair changes
+  nothing. So a saved repair passes the audit, and gives the same new amounts. This doesn't cover
+  what a spreadsheet or an editor does to the file.
+- A chart has exactly the numbers in its file's cells, and rows that spell a chart are never
+  refused. Splitting a file into those rows is proved if none is blank, and otherwise only tested.
+
+**The audit**
+- It finds every gap and reversal, once each and a row at a time, and no other cell.
+- Each finding has the right kind and the cell's own rate. Its repair is the rate in the repaired
+  chart, and the cell that it names is for poorer milk and does pay that rate.
+- Its exit code is 1 if a repair would change the chart, and 0 if not. Turning the findings into
+  text, with the counts in its last line, is only tested.
+
+**A delivery**
+- An incentive applies from its threshold up, and a deduction below it. Milk that's exactly on a
+  threshold gets the incentive, and not the deduction.
+- Chart is the rate in the repaired chart, Plus is all the incentives that apply, and Less is all
+  the deductions, up to Chart + Plus. Milk with no rate has none of them, and earns nothing.
+- Chart + Plus - Less = Rate, and Rate times Litres is New Rs, to the nearest paisa with a half going
+  to the farmer. It's never negative. The cells of a statement's row hold exactly these figures.
+- Whatever the chart and terms, more or better milk never earns less.
+
+**The statements**
+- Each farmer has one statement, with all of that farmer's deliveries and no others. Deciding which
+  names are one farmer's is only tested.
+- A statement's litres, old amount and new amount are the sums of its deliveries', and all three add
+  up to the center's totals. The cells of a row of totals hold exactly those sums.
+- Working out the new prices and adding them up only fails for a figure that's too large to hold.
+
+## What's checked on every run
+- The Python module gives one answer for each delivery, and none is negative or not a number.
+- An edge's short form, such as 8.5, reads back as that edge. If it didn't, `repair` would print all
+  four places, so the proof above doesn't depend on it.
 
 ## What's only tested
-- The Python module, and the passing of numbers to and from it. Its answers are checked on every run
-  for their count and range. Tests show that its estimate, rounded to four places, is the formula's
-  exact value.
-- Reading the files, matching farmers' names, and which terms apply to a delivery.
-- All that's printed, including the repair that the audit shows for each cell and the rates and
-  notes on a statement.
+- The Python module, and the passing of numbers to and from it, so every SNF and old amount. Tests
+  show that its estimate, rounded to four places, is the formula's exact value.
+- Reading the rows of the deliveries and the terms. From a row on, it's proved that a delivery keeps
+  its litres and fat, and that a threshold is the row's number on the row's measure.
+- The order of the farmers, and the code in main that opens the files, passes each step's result to
+  the next, prints and exits.
+- Putting the rows together under their headings, and their other cells: the date, fat, SNF, change
+  and notes. Error messages are only tested too.
 
-test/full_year.py runs 146,000 deliveries through the built program, and compares the results with
-a separate model.
+test/full_year.py runs 146,000 deliveries through the built program. It compares each row of the
+audit, the repair, the statements and the payments with a separate model.
