@@ -25,3 +25,16 @@ test "a price that's missing or makes no sense isn't used" {
   OldModule.price.answer_next(each(:ok([]), :ok([negative]), :malformed))
   expect old_price("1,4,28") fails BadAnswer {}
 }
+
+test "a rate or an amount that isn't a number is the module's fault" {
+  (rate, amount) = each((F64.nan(), 1.0), (1.0, F64.nan()))
+  OldModule.price.answer_next(:ok([FloatPrice { rate, amount }]))
+  expect old_price("1,4,28") fails BadAnswer {}
+}
+
+test "a float's error doesn't cost an old price another paisa" {
+  OldModule.price.answer_next(:ok([
+    FloatPrice { rate: 32.29999999999999, amount: 32.30000000000001 },
+  ]))
+  expect old_price("1,4,28") == OldPrice { rate: 32.30, amount: 32.30 }
+}
