@@ -24,8 +24,8 @@ The spec gives no formula, file format or terms, so these are the choices that w
 4. A reading exactly on a band's lower edge gets that band.
 5. My statement equals the sum of my deliveries, in paise, with none left out or counted twice.
 6. I never owe money for bringing milk.
-7. I can check each row of my statement by hand: Chart + Plus - Less = Rate, and Rate times Litres is
-   New Rs, to the nearest paisa.
+7. I can check each row of my statement by hand: Chart + Plus - Less = Rate, and Rate times Litres
+   is New Rs, to the nearest paisa.
 8. The statements add up to the center's totals, in litres, old rupees and new rupees.
 9. The audit lists each faulty cell once, with the rate that `repair` gives it, and exits with 1
    exactly when there's a cell to raise.

@@ -77,8 +77,8 @@ These hold for every chart, set of terms and list of deliveries, in a run that f
   threshold gets the incentive, and not the deduction.
 - Chart is the rate in the repaired chart, Plus is all the incentives that apply, and Less is all
   the deductions, up to Chart + Plus. Milk with no rate has none of them, and earns nothing.
-- Chart + Plus - Less = Rate, and Rate times Litres is New Rs, to the nearest paisa with a half going
-  to the farmer. It's never negative. The cells of a statement's row hold exactly these figures.
+- Chart + Plus - Less = Rate, and Rate times Litres is New Rs, to the nearest paisa with a half
+  going to the farmer. It's never negative. A statement's row holds exactly these figures.
 - Whatever the chart and terms, more or better milk never earns less.
 
 **The statements**
