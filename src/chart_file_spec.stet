@@ -49,11 +49,24 @@ proof fn reads_back(text: Str, table: [List<Text>], prices: Chart) {
 
   rows = filled_rows(text)
   prove cells_of(rows) == table
-  again = from_rows(rows)
-  prove again.solids.edges == prices.solids.edges
-  prove again.fat.edges == prices.fat.edges
-  prove every at, rates in prices.rates { again.rates[at] == rates } by {
-    prove spells_rates(table[at + 1], rates) and spells_rates(table[at + 1], again.rates[at])
-    prove every column, rate in rates { again.rates[at][column] == rate }
+  prove from_rows(rows) succeeds
+  spells_one_chart(table, from_rows(rows), prices)
+}
+
+proof fn spells_one_chart(table: [List<Text>], first: Chart, second: Chart) {
+  require spells(table, first), spells(table, second)
+
+  claim first == second
+
+  prove first.solids.edges == second.solids.edges
+  prove first.fat.edges == second.fat.edges
+  prove every at, rates in first.rates { second.rates[at] == rates } by {
+    spells_one_row(table[at + 1], rates, second.rates[at])
   }
+}
+
+proof fn spells_one_row(cells: [Text], first: [Rate?], second: [Rate?]) {
+  require spells_rates(cells, first), spells_rates(cells, second)
+
+  claim first == second
 }
