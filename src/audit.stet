@@ -87,7 +87,6 @@ pub fn findings(prices: Chart) -> List<Finding> {
   var found = List<Finding>()
   for row, sources in repair.best_sources(prices) {
     invariant lists_faults_before(found, prices, row, 0)
-    invariant is_in_order(found)
 
     for column, best in sources {
       invariant lists_faults_before(found, prices, row, column)

@@ -48,8 +48,6 @@ proof fn reads_back(text: Str, table: [List<Text>], prices: Chart) {
   claim read(text) == prices
 
   rows = filled_rows(text)
-  prove cells_of(rows) == table
-  prove from_rows(rows) succeeds
   spells_one_chart(table, from_rows(rows), prices)
 }
 
@@ -58,8 +56,6 @@ proof fn spells_one_chart(table: [List<Text>], first: Chart, second: Chart) {
 
   claim first == second
 
-  prove first.solids.edges == second.solids.edges
-  prove first.fat.edges == second.fat.edges
   prove every at, rates in first.rates { second.rates[at] == rates } by {
     spells_one_row(table[at + 1], rates, second.rates[at])
   }

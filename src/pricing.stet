@@ -102,11 +102,13 @@ pub proof fn better_milk_never_earns_less(
 
   mended = repair.repaired(prices)
 
-  // The chart's rate doesn't fall, and the incentives don't shrink.
+  // The chart's rate doesn't fall.
   prove repair.at_most(
     mended.rate(poorer.fat, poorer.solids),
     mended.rate(better.fat, better.solids),
   )
+
+  // The incentives don't shrink.
   prove paise_for(terms, :incentive, poorer) <= paise_for(terms, :incentive, better)
 
   // The deductions don't grow.
