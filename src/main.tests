@@ -194,6 +194,20 @@ test "one bad row stops the run, so that nobody is paid short" with scenarios {
   })
 }
 
+test "ditto marks on two rows don't make a delivery vanish" with scenarios {
+  register = """
+    date,farmer,litres,fat,clr,shift
+    2027-01-01,Asha,5,4,28,morning
+    2027-01-01,Ravi,5,4,28,"
+    2027-01-01,Meena,5,4,28,"
+    """
+  with_tool(() => {
+    write_file("ditto.csv", register)
+    expect run_command("pay chart.csv ditto.csv")
+      == refusal("ditto.csv: line 3: a quote that's closed on a later line joins two rows into one")
+  })
+}
+
 test "a fault in the Python module isn't blamed on the register" with scenarios {
   stderr = "milk-chart: the Python module gave no usable answer\n"
   with_tool(() => {
