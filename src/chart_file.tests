@@ -38,6 +38,16 @@ test "a row that's short or long is refused" {
   expect read(",8,9\n4,1,2,3") fails InvalidChart { line: 2, column: 4, problem: :row_length }
 }
 
+test "wherever two quotes stray into a chart, it's refused or read as it was" {
+  text = "fat,8,9\n4,30,31\n5,32,33\n"
+  for close in 0..=text.size {
+    for open in 0..close {
+      prices = read("{text[..open]}\"{text[open..close]}\"{text[close..]}") catch _ { continue }
+      expect prices == read(text)
+    }
+  }
+}
+
 test "a chart that's written reads back the same" (edges: List<Percent>, cells: [Rate?; 7]) {
   var bands = Bands.new()
   for edge in (edges + [100]).sorted() { _ = bands.add(edge) }

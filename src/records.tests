@@ -54,3 +54,25 @@ test "each row that isn't blank is read once, with its line" (rows: List<SheetRo
 
   expect read<Can>(text) == expected
 }
+
+// Its cells take any text, so no row is refused just because a quote has spoiled a number.
+data Label { first: Text, second: Text }
+Label is csv.Csv
+
+test "wherever quotes stray into a file, it's refused or no row is lost" {
+  ending = each("\n", "\r\n")
+
+  // Each bit puts a quote in one place: before or after the extra heading, or any of nine cells.
+  for quotes in 0..1 << 20 {
+    if u32(quotes).count_ones() > 4 { continue }
+    var text = "first,second,"
+    for cell in 0..10 {
+      text.add("\"".repeat((quotes >> (2 * cell)) & 1) + "x")
+      text.add("\"".repeat((quotes >> (2 * cell + 1)) & 1))
+      text.add(if cell % 3 == 0 { ending } else { "," })
+    }
+
+    labels = read<Label>("{text}x,x,x") catch _ { continue }
+    expect labels.map(((line, _)) => line) == [2, 3, 4, 5]
+  }
+}
