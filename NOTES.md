@@ -44,6 +44,8 @@ The spec gives no formula, file format or terms, so these are the choices that w
 - Terms add up, so two incentives for fat both apply to milk that reaches both thresholds.
 - Blank rows are ignored in all three files, even above the headings, and whatever their length.
   They still count toward an error's line number.
+- A quoted cell may take several lines. But if the row's first and last lines each have the commas
+  of a whole row, it's refused, since that's how stray quotes such as ditto marks hide a row.
 - Extra columns in deliveries and terms, and the case of their headings, are ignored. Only a column
   that's used can't be repeated.
 - A rate of 0 is a rate and not a gap, so terms apply to it. Equal rates aren't a reversal.

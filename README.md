@@ -63,7 +63,8 @@ These hold for every chart, set of terms and list of deliveries, in a run that f
   nothing. So a saved repair passes the audit, and gives the same new amounts. This doesn't cover
   what a spreadsheet or an editor does to the file.
 - A chart has exactly the numbers in its file's cells, and rows that spell a chart are never
-  refused. Splitting a file into those rows is proved if none is blank, and otherwise only tested.
+  refused if the corner's label is on one line. Splitting a file into those rows is proved if none
+  is blank, and otherwise only tested.
 
 **The audit**
 - It finds every gap and reversal, once each and a row at a time, and no other cell.

@@ -33,7 +33,20 @@ pub spec fn has_bands(prices: Chart) -> Bool {
 pub fn read(text: Str) -> Chart {
   claim if succeeds { has_bands(result) }
 
-  from_rows(filled_rows(text))
+  rows = filled_rows(text)
+  check_corner(rows)
+  from_rows(rows)
+}
+
+// Stray quotes can only hide a row in the corner, since every other cell has to be a number.
+fn check_corner(rows: [Row]) {
+  claim if fails { rows[0].cells[0].has('\n') }
+
+  heading = rows.first() else return
+  corner = heading.cells.first() else return
+  if corner.has('\n') and records.is_joined(heading.cells) {
+    fail records.JoinedRows { line: heading.line }
+  }
 }
 
 fn filled_rows(text: Str) -> List<Row> {
@@ -170,6 +183,7 @@ pub fn write(prices: Chart) -> Text {
 fn to_table(prices: Chart) -> List<List<Text>> {
   claim if has_bands(prices) { spells(result, prices) }
   claim has_no_blank_row(result) and csv.has_valid_row_sizes(result)
+  claim not result[0][0].has('\n')
 
   var table: List<List<Text>> = [heading_cells(prices.solids.edges)]
   for at, edge in prices.fat.edges { table.push(band_cells(edge, prices.rates[at])) }
@@ -177,7 +191,7 @@ fn to_table(prices: Chart) -> List<List<Text>> {
 }
 
 fn heading_cells(edges: [Percent]) -> List<Text> {
-  claim spells_heading(result, edges) and not result[0].is_blank()
+  claim spells_heading(result, edges) and not result[0].is_blank() and not result[0].has('\n')
 
   ["fat/snf"] + edges.map(edge => edge_text(edge))
 }

@@ -38,6 +38,10 @@ test "a row that's short or long is refused" {
   expect read(",8,9\n4,1,2,3") fails InvalidChart { line: 2, column: 4, problem: :row_length }
 }
 
+test "the corner's label may take two lines" {
+  expect read("\"SNF, across\nfat, down\",8,9\n4,30,31") == read(",8,9\n4,30,31")
+}
+
 test "wherever two quotes stray into a chart, it's refused or read as it was" {
   text = "fat,8,9\n4,30,31\n5,32,33\n"
   for close in 0..=text.size {

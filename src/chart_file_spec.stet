@@ -44,6 +44,7 @@ spec fn holds(text: Str, table: [List<Text>]) -> Bool {
 
 proof fn reads_back(text: Str, table: [List<Text>], prices: Chart) {
   require holds(text, table), has_no_blank_row(table), spells(table, prices)
+  require not table[0][0].has('\n')
 
   claim read(text) == prices
 

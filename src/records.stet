@@ -7,6 +7,24 @@ MissingColumn is Shown {
   fn text(self) -> Text { "the first row has no column named {@name}" }
 }
 
+pub data JoinedRows { line: Size }
+
+JoinedRows is Shown {
+  fn text(self) -> Text {
+    "line {@line}: a quote that's closed on a later line joins two rows into one"
+  }
+}
+
+// To a CSV reader, two stray quotes such as ditto marks make one cell of all that's between them.
+// Unlike a note that takes two lines, that leaves a row whose first and last lines each have enough
+// commas to be a whole row.
+pub fn is_joined(row: [Text]) -> Bool {
+  text = row.join(",")
+  (_, some(last_line)) = text.cut_last('\n') else return false
+  (first_line, _) = text.cut('\n')
+  min(first_line.count(","), last_line.count(",")) >= row.size - 1
+}
+
 // A spreadsheet saves a blank row as a line of commas.
 pub fn is_blank(row: [Text]) -> Bool { row.all(cell => cell.is_blank()) }
 
@@ -35,6 +53,7 @@ fn tidied(text: Str, columns: [Text]) -> Text {
   var reader = csv.reader(text, ','), tidy = "", next_line = 1
   while reader.next() {
     if is_blank(reader.row) { continue }
+    if is_joined(reader.row) { fail JoinedRows { line: reader.line } }
     start = tidy.size
     for _ in next_line..reader.line { tidy.push('\n') }
     if start == 0 {

@@ -37,6 +37,12 @@ test "line breaks inside quotes are kept, and count toward the line number" {
   expect read<Can>(text) == [(3, can("A\n,,\nB", 1)), (8, can("C", 2))]
 }
 
+test "a note may take two lines, unless both could be whole rows" {
+  expect read<Can>("owner,litres,note\nA,1,\"late, warm, sour\nB,2\"") == [(2, can("A", 1))]
+  expect read<Can>("note,owner,litres\n\"late, warm\nB,2,sour\",A,1") == [(2, can("A", 1))]
+  expect read<Can>("owner,litres,note\nA,1,\"late\nB,2,sour\"") fails JoinedRows { line: 2 }
+}
+
 type SheetRow = filled(owner: Text, litres: Int) | commas(u8)
 
 test "each row that isn't blank is read once, with its line" (rows: List<SheetRow>, crlf: Bool) {
@@ -45,8 +51,22 @@ test "each row that isn't blank is read once, with its line" (rows: List<SheetRo
   for row in rows {
     match row {
       :filled(owner, litres) => {
-        expected.push((text.count("\n") + 1, can("<{owner}>", litres)))
-        csv.add_exact_row(edit text, ["<{owner}>", "{litres}"], ',', ending)
+        line = text.count("\n") + 1
+        var written = ""
+        csv.add_exact_row(edit written, ["<{owner}>", "{litres}"], ',', ending)
+
+        // A comma before the first line break makes this the same text as two rows.
+        if owner.has('\n') and owner.cut('\n').0.has(',') {
+          _ = read<Can>(text + written) catch JoinedRows(joined) {
+            expect joined.line == line
+            continue
+          }
+
+          panic("the row was accepted")
+        } else {
+          expected.push((line, can("<{owner}>", litres)))
+          text.add(written)
+        }
       }
       :commas(count) => text.add(",".repeat(count) + ending.text())
     }
