@@ -208,6 +208,15 @@ test "ditto marks on two rows don't make a delivery vanish" with scenarios {
   })
 }
 
+test "a second file of terms is refused, and doesn't replace the first" with scenarios {
+  with_tool(() => {
+    write_file("bonus.csv", "name,kind,per_litre,measure,threshold\nFestival,incentive,1,,\n")
+    command = each("pay", "statements")
+    expect run_command("{command} chart.csv milk.csv --terms terms.csv --terms bonus.csv")
+      == refusal("--terms was given twice (see --help)")
+  })
+}
+
 test "a fault in the Python module isn't blamed on the register" with scenarios {
   stderr = "milk-chart: the Python module gave no usable answer\n"
   with_tool(() => {
