@@ -42,6 +42,7 @@ The spec gives no formula, file format or terms, so these are the choices that w
 - Every row is a delivery, even if it repeats another, and the whole file is one pay period.
 - Farmers are listed in the order of their first rows, and deliveries in the file's order.
 - Terms add up, so two incentives for fat both apply to milk that reaches both thresholds.
+- All the terms go in one file, and a second `--terms` is refused.
 - Blank rows are ignored in all three files, even above the headings, and whatever their length.
   They still count toward an error's line number.
 - A quoted cell may take several lines. But if the row's first and last lines each have the commas

@@ -101,7 +101,7 @@ fn run(command: Command) -> Outcome {
 }
 
 fn main() -> u8 {
-  options = cli.read<Options>("milk-chart") catch e { return cli.report(e) }
+  options = cli.read<Options>("milk-chart", reject_repeats: true) catch e { return cli.report(e) }
   outcome = run(options.command) catch e {
     return match e {
       BadInput(input) => io.report(2, "milk-chart: {system.unquoted_line(input.message)}")
