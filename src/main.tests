@@ -172,6 +172,25 @@ test "a name can't control the terminal or add a line" with scenarios {
   })
 }
 
+test "a name that's pasted from a phone is the same farmer as one that's typed" with scenarios {
+  register = """
+    2027-01-01,\u{202a}Asha Patil\u{202c},5,4,28
+    2027-01-02,Asha Patil,5,4,28
+    2027-01-03,Asha Patil\u{200e},5,4,28
+    2027-01-04,Asha\u{a0}Patil,5,4,28
+    """
+  stdout = """
+    Farmer      Litres  Old Rs  New Rs  Change
+    Asha Patil   20.00  624.00  624.00    0.00
+    Total        20.00  624.00  624.00    0.00
+
+    """
+  with_tool(() => {
+    write_file("pasted.csv", "{header}{register}")
+    expect run_command("pay chart.csv pasted.csv") == CommandResult { stdout }
+  })
+}
+
 test "an empty register comes to nothing" with scenarios {
   stdout = "Farmer  Litres  Old Rs  New Rs  Change\nTotal     0.00    0.00    0.00    0.00\n"
   with_tool(() => {
