@@ -1,3 +1,5 @@
+import csv
+import unicode
 import ./chart_file
 
 fn payroll_for(rows: Str) -> Payroll {
@@ -29,6 +31,55 @@ test "spaces around a name don't split a farmer, even if they can't be seen" {
   space = each("\t", "\u{a0}", "\u{200b}", "\u{2060}", "\u{feff}", " \u{200b} ")
   name = each("Asha", "आशा")
   expect statement_count(name, "{space}{name}{space}") == 1
+}
+
+fn chars_where(is_wanted: fn(Char) -> Bool) -> List<Char> {
+  var found = List<Char>()
+  for code in 0..=0x10ffff {
+    if Char.of(u32(code)) is some(c) and is_wanted(c) { found.push(c) }
+  }
+
+  found
+}
+
+fn farmer_count(names: [Text]) -> Int {
+  payroll_for(names.map(name => "2027-01-01,\"{name}\",1,4,28\n").join("")).statements.size
+}
+
+test "no invisible character splits a farmer, wherever it is in the name" {
+  name = each("Asha Patil", "Jose\u{301}", "राजू मोरे")
+  var spellings: List<Text> = [name]
+  for invisible in chars_where(c => unicode.is_default_ignorable(c)) {
+    spellings.push("{name}{invisible}")
+    for (at, _) in unicode.char_indices(name) {
+      spellings.push("{name[..at]}{invisible}{name[at..]}")
+    }
+  }
+
+  expect farmer_count(spellings) == 1
+}
+
+test "no kind or number of spaces between its words splits a farmer" {
+  (first, last) = each(("Asha", "Patil"), ("राजू", "मोरे"))
+  spaces = chars_where(c => c.is_space())
+  gaps = spaces.flat_map(space => ["{space}", " {space}", "{space}\u{200d}{space}"])
+  expect farmer_count(gaps.map(gap => "{first}{gap}{last}")) == 1
+}
+
+test "a name with nothing to see is refused" {
+  for unseen in chars_where(c => c.is_space() or unicode.is_default_ignorable(c)) {
+    expect farmer_count(["{unseen}"]) fails csv.RecordError { line: 2, .. }
+  }
+}
+
+test "no letter, sign or digit is ignored, so that two farmers are paid as one" {
+  marks = chars_where(c => c is '0'..='9' | 'a'..='z' | '.' | '\u{900}'..='\u{97f}')
+  expect farmer_count(["राम"] + marks.map(mark => "राम{mark}")) == marks.size + 1
+}
+
+test "a joiner beside a virama changes the spelling, and so the farmer" {
+  (before, after) = each(("दर्", "या"), ("രാമന്", ""), ("র", "\u{09cd}যাম"))
+  expect farmer_count(["", "\u{200c}", "\u{200d}"].map(joiner => "{before}{joiner}{after}")) == 3
 }
 
 test "farmers whose names differ are never paid as one" {
