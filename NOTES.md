@@ -36,9 +36,10 @@ The spec gives no formula, file format or terms, so these are the choices that w
   large to count in 64 bits of paise.
 - Numbers in the files are never rounded. A band's edge may have four decimal places, and all others
   two. A delivery is refused if its fat and estimated SNF come to more than 100%.
-- A farmer is known by name, whatever its case or the spaces around it, and spaces with no width
-  are dropped. Two farmers with one name need something to tell them apart, such as a member number
-  after it.
+- A farmer is known by name, whatever its case, the spaces around it, or the kind and number of
+  spaces between its words. Invisible characters are ignored, and can't be a whole name, but a joiner
+  beside a virama is part of the spelling. Two farmers with one name need something to tell them
+  apart, such as a member number after it.
 - Every row is a delivery, even if it repeats another, and the whole file is one pay period.
 - Farmers are listed in the order of their first rows, and deliveries in the file's order.
 - Terms add up, so two incentives for fat both apply to milk that reaches both thresholds.

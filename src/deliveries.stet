@@ -1,19 +1,10 @@
 // Reads the register of deliveries, and has the older module estimate each one's solids.
 import csv
 import time
-import unicode
+import ./names { Name }
 import ./old_module { BadAnswer, OldModule, Sample }
 import ./records
 import ./units { Entry, Litres, Milk, PercentEntry, Reading, is_same_number, to_percent }
-
-type Name = Text where not it.is_blank(), "can't be blank"
-
-// Pasted text can carry spaces that have no width, which would split a farmer into two who look
-// alike. The joiners U+200C and U+200D stay, since they change how Indian scripts are spelled.
-fn tidy_name(name: Str) -> Text {
-  if name.is_ascii() { return unicode.trim(name) }
-  unicode.trim(name.replace("\u{200b}", "").replace("\u{2060}", "").replace("\u{feff}", ""))
-}
 
 // The corrected lactometer reading. 28.0 means a density of 1.028.
 pub type Clr = Entry where it >= 0, "can't be negative"
@@ -21,7 +12,7 @@ pub type Clr = Entry where it >= 0, "can't be negative"
 data Row { date: time.Date, farmer: Name, litres: Litres, fat: PercentEntry, clr: Clr }
 Row is csv.Csv
 
-// `farmer_key` is the same for every way of casing the farmer's name.
+// `farmer_key` is the same for every way of typing the farmer's name.
 pub data Delivery { date: time.Date, farmer: Text, farmer_key: Text, clr: Clr, milk: Milk }
 
 pub data ImpossibleMilk { line: Size }
@@ -58,6 +49,6 @@ fn with_solids(line: Size, row: Row, estimate: F64) -> Delivery {
   if solids > 100 - fat { fail ImpossibleMilk { line } }
 
   milk = Milk { litres: row.litres, fat, solids }
-  farmer = tidy_name(row.farmer)
-  Delivery { date: row.date, farmer, farmer_key: unicode.name_key(farmer), clr: row.clr, milk }
+  farmer = names.tidied(row.farmer)
+  Delivery { date: row.date, farmer, farmer_key: names.key(farmer), clr: row.clr, milk }
 }

@@ -74,3 +74,8 @@ test "an estimate that's missing or makes no sense isn't used" {
   )
   expect read("{header}2027-01-01,A,1,4,28") fails BadAnswer {}
 }
+
+test "a name is printed with its joiners, and nothing else that's invisible" {
+  expect read("{header}2027-01-01,\u{202b} علی\u{200c}رضا\u{202c},1,4,28")[0].farmer
+    == "علی\u{200c}رضا"
+}
