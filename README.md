@@ -35,7 +35,7 @@ tmp/main.foreign beside the program. It only reads the files that you name, and 
     $ tmp/main repair sample/chart.csv > tmp/repaired.csv
 
 It exits with 1 if an audit finds a cell to raise, 2 for bad input, and 3 if output was lost or the
-Python module's answer can't be used.
+Python module's answer can't be used. If that module raises an exception, it exits with 101.
 
 ## The files
 All three are CSV, and sample/ has one of each.
@@ -64,7 +64,7 @@ These hold for every chart, set of terms and list of deliveries, in a run that f
   what a spreadsheet or an editor does to the file.
 - A chart has exactly the numbers in its file's cells, and rows that spell a chart are never
   refused if the corner's label is on one line. Splitting a file into those rows is proved if none
-  is blank, and otherwise only tested.
+  is blank and the file has no byte-order mark, which Excel often adds. Otherwise it's only tested.
 
 **The audit**
 - It finds every gap and reversal, once each and a row at a time, and no other cell.
@@ -87,7 +87,8 @@ These hold for every chart, set of terms and list of deliveries, in a run that f
   names are one farmer's is only tested.
 - A statement's litres, old amount and new amount are the sums of its deliveries', and all three add
   up to the center's totals. The cells of a row of totals hold exactly those sums.
-- Working out the new prices and adding them up only fails for a figure that's too large to hold.
+- Working out one delivery's new price, or adding up the statements, only fails for a figure that's
+  too large to hold. That nothing between those steps refuses a good register is only tested.
 
 ## What's checked on every run
 - The Python module gives one answer for each delivery, and none is negative or not a number.
@@ -97,8 +98,10 @@ These hold for every chart, set of terms and list of deliveries, in a run that f
 ## What's only tested
 - The Python module, and the passing of numbers to and from it, so every SNF and old amount. Tests
   show that its estimate, rounded to four places, is the formula's exact value.
-- Reading the rows of the deliveries and the terms. From a row on, it's proved that a delivery keeps
-  its litres and fat, and that a threshold is the row's number on the row's measure.
+- Reading the rows of the deliveries and the terms, and so that no row is lost on the way in. From a
+  row on, it's proved that a delivery keeps its litres and fat, and that a threshold is the row's
+  number on the row's measure. A term's kind and amount are only tested.
+- Refusing a row that stray quotes have joined to the next, in all three files.
 - The order of the farmers, and the code in main that opens the files, passes each step's result to
   the next, prints and exits.
 - Putting the rows together under their headings, and their other cells: the date, fat, SNF, change
