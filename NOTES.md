@@ -5,7 +5,8 @@ The spec gives no formula, file format or terms, so these are the choices that w
 
 - **Which estimate does the center use?** Richmond's formula, `SNF = CLR / 4 + 0.21 × fat + 0.36`,
   from a lactometer reading that's already corrected for temperature. Dairies differ in the
-  constants, which are at the top of old/milk_rates.py.
+  constants, which are at the top of old/milk_rates.py. The estimate is only exact while they have
+  at most two decimal places.
 - **What are "both payments"?** The old one is the Python module's, from the chart as it stands,
   with no deductions or incentives. The new one uses the repaired chart and the center's terms.
 - **What is a gap?** An empty cell. A band runs up to the next band's edge, so there's nothing
@@ -14,7 +15,20 @@ The spec gives no formula, file format or terms, so these are the choices that w
   Nothing, since there's no rate to go by. Such deliveries are pointed out, and never dropped.
 - **May deductions be more than the milk earns?** No. They stop at zero, for each delivery.
 - **Should an unlikely reading be refused, such as 41 typed for 4.1?** The spec sets no limits, so
-  only impossible ones are. Anything above the chart gets its top band.
+  only impossible ones are. Anything above the chart gets its top band, with no note, so on the
+  sample chart that slip earns Rs 43.90 a litre and not 32.50. The center could set limits instead.
+- **Should `pay` use a repair that nobody has approved?** It does, and doesn't say so. One rate
+  that's too high spreads to all better milk: 286.0 typed for 28.60 takes the sample's total from
+  Rs 1,887.85 to 12,894.70. The audit shows it. `pay` could instead refuse a chart that fails.
+- **Is a repeated row a second delivery?** Yes, since morning and evening may be alike, so a day
+  that's pasted twice is paid twice. With a column for the shift, repeats could be refused.
+- **Do farmers have member numbers?** Only the name is used. Two farmers named Ram get one
+  statement, even if another column tells them apart, and a ditto mark is taken for a name.
+- **Should a chart's layout be checked?** Its corner is only a label. A chart with fat across the
+  top, or with no row of SNF edges, can pass the audit, and then most milk has no rate. Requiring
+  `fat/snf` in the corner would catch those, but refuse charts with other labels.
+- **Must a term have a name of its own?** No. One with no name is charged with no reason on the
+  statement, and one that's listed twice is charged twice. Both could be refused.
 
 ## Rules that must always hold
 1. Better milk never earns less: in a repaired chart, more fat or more solids never lowers the rate,
@@ -37,10 +51,10 @@ The spec gives no formula, file format or terms, so these are the choices that w
 - Numbers in the files are never rounded. A band's edge may have four decimal places, and all others
   two. A delivery is refused if its fat and estimated SNF come to more than 100%.
 - A farmer is known by name, whatever its case, the spaces around it, or the kind and number of
-  spaces between its words. Invisible characters are ignored, and can't be a whole name, but a joiner
-  beside a virama is part of the spelling. Two farmers with one name need something to tell them
-  apart, such as a member number after it.
-- Every row is a delivery, even if it repeats another, and the whole file is one pay period.
+  spaces between its words. Invisible characters are ignored, and can't be a whole name, but a
+  joiner beside a virama is part of the spelling. Two farmers with one name need something to tell
+  them apart, such as a member number after it.
+- The whole file of deliveries is one pay period, whatever its dates.
 - Farmers are listed in the order of their first rows, and deliveries in the file's order.
 - Terms add up, so two incentives for fat both apply to milk that reaches both thresholds.
 - All the terms go in one file, and a second `--terms` is refused.
