@@ -5,6 +5,7 @@ const sample_chart: [u8] = embed "../sample/chart.csv"
 const sample_deliveries: [u8] = embed "../sample/deliveries.csv"
 const sample_terms: [u8] = embed "../sample/terms.csv"
 const header = "date,farmer,litres,fat,clr\n"
+const terms_header = "name,kind,per_litre,measure,threshold\n"
 
 fn with_tool(scene: fn()) {
   scenarios.run(
@@ -105,9 +106,45 @@ test "each farmer's two payments are printed" with scenarios {
     Ganesh More    15.50   239.20   228.80   -10.40  no rate for 1 delivery
     Total          59.75  1699.99  1889.36  +189.37
 
+    Repaired cells add Rs 181.31 to the new total, on 3 deliveries. Run audit to see them.
+
     """
   with_tool(() => {
     expect run_command("pay chart.csv milk.csv --terms terms.csv") == CommandResult { stdout }
+  })
+}
+
+test "a slip in the chart isn't paid for without a word" with scenarios {
+  stdout = """
+    Farmer        Litres   Old Rs    New Rs     Change
+    Asha Patil     13.50   438.64   3861.00   +3422.36
+    Ravi Jadhav    22.00   875.00   6292.00   +5417.00
+    Meena Shinde    8.75   147.15   2502.50   +2355.35
+    Ganesh More    15.50   239.20    239.20       0.00  no rate for 1 delivery
+    Total          59.75  1699.99  12894.70  +11194.71
+
+    Repaired cells add Rs 11186.25 to the new total, on 6 deliveries. Run audit to see them.
+
+    """
+  with_tool(() => {
+    write_file("slip.csv", sample_chart.replace("28.60", "286.0"))
+    expect run_command("pay slip.csv milk.csv") == CommandResult { stdout }
+  })
+}
+
+test "a repaired cell is pointed out even if deductions take all that it adds" with scenarios {
+  stdout = """
+    Farmer  Litres  Old Rs  New Rs   Change
+    Asha      7.00  226.09    0.00  -226.09
+    Total     7.00  226.09    0.00  -226.09
+
+    Repaired cells add Rs 0.00 to the new total, on 1 delivery. Run audit to see them.
+
+    """
+  with_tool(() => {
+    write_file("sour.csv", "{terms_header}Sour milk,deduction,40,,\n")
+    write_file("one.csv", "{header}2027-01-01,Asha,7,3.9,30.5\n")
+    expect run_command("pay chart.csv one.csv --terms sour.csv") == CommandResult { stdout }
   })
 }
 
