@@ -7,11 +7,13 @@ import ./chart { Chart }
 import ./chart_file
 import ./deliveries { Delivery }
 import ./old_module { BadAnswer }
-import ./payroll { Payroll }
+import ./payroll
 import ./pricing { TooLarge }
 import ./repair
+import ./repair_cost
 import ./report
 import ./terms { Term }
+import ./units { Rupees }
 
 // Audits a milk price chart, and compares each farmer's old and new payments.
 data Options { command: Command }
@@ -60,15 +62,6 @@ fn read_deliveries(file: cli.File) -> List<Delivery> {
   }
 }
 
-data Settlement { prices: Chart, terms: List<Term>, payroll: Payroll }
-
-fn settle(files: Files) -> Settlement {
-  prices = read_chart(files.chart)
-  center_terms = read_terms(files.terms)
-  lines = payroll.price_lines(prices, center_terms, read_deliveries(files.deliveries))
-  Settlement { prices, terms: center_terms, payroll: payroll.gather(lines) }
-}
-
 fn audit_outcome(prices: Chart) -> Outcome {
   // The audit passes a chart exactly when better milk never earns less in it.
   claim result.exit_code == if repair.never_falls(prices) { 0 } else { 1 }
@@ -88,14 +81,42 @@ fn repair_outcome(prices: Chart) -> Outcome {
   Outcome { output: chart_file.write(repair.repaired(prices)) }
 }
 
+fn pay_outcome(prices: Chart, center_terms: [Term], register: [Delivery]) -> Outcome {
+  spec count = repair_cost.deliveries_raised(prices, register)
+  spec paise = repair_cost.paise_added(prices, center_terms, register)
+
+  // The table stands alone unless a delivery is paid from a repaired cell. Then the cost follows.
+  claim if succeeds {
+    cost = Rupees.units(paise)
+    counted = count.with_noun("delivery", "deliveries")
+    notice = "Repaired cells add Rs {cost} to the new total, on {counted}. Run audit to see them."
+    any report.summary(_) returned summary {
+      result.output == if count == 0 { summary } else { "{summary}\n{notice}\n" }
+    }
+  }
+
+  // A repair is never shown as a saving.
+  claim if succeeds { paise >= 0 }
+
+  lines = payroll.price_lines(prices, center_terms, register)
+  Outcome { output: report.summary(payroll.gather(lines)) }
+}
+
 fn run(command: Command) -> Outcome {
   match command {
     :audit(chart) => audit_outcome(read_chart(chart))
     :repair(chart) => repair_outcome(read_chart(chart))
-    :pay(files) => Outcome { output: report.summary(settle(files).payroll) }
+    :pay(files) => pay_outcome(
+      read_chart(files.chart),
+      read_terms(files.terms),
+      read_deliveries(files.deliveries),
+    )
     :statements(files) => {
-      settled = settle(files)
-      Outcome { output: report.statements(settled.payroll, settled.prices, settled.terms) }
+      prices = read_chart(files.chart)
+      center_terms = read_terms(files.terms)
+      settled =
+        payroll.gather(payroll.price_lines(prices, center_terms, read_deliveries(files.deliveries)))
+      Outcome { output: report.statements(settled, prices, center_terms) }
     }
   }
 }

@@ -77,10 +77,12 @@ def quality(fat_text, clr_text):
     return snf, chart[row][column], repaired(row, column), old_rate
 
 
-def statement_row(day, litres_text, fat_text, clr_text):
+def statement_row(day, litres_text, fat_text, clr_text, with_repair=True):
     """Returns the cells that a statement should have for this delivery, from Date to Notes."""
     litres, fat = Fraction(litres_text), Fraction(fat_text)
     snf, unrepaired, chart_rate, old_rate = quality(fat_text, clr_text)
+    if not with_repair:
+        chart_rate = unrepaired
     old = round(100 * milk_rates.amount(float(litres), old_rate))
     milk = [str(day), litres_text, fat_text, str(float(snf))]
     if chart_rate is None:
@@ -129,12 +131,14 @@ def write(name, text):
 
 
 register, due = ["date,farmer,litres,fat,clr\n"], {f"F{number}": [] for number in range(FARMERS)}
+unrepaired_rows = []
 for shift in range(2 * 365):
     day = date(2026, 1, 1) + timedelta(shift // 2)
     for farmer, rows in due.items():
         milk = show(rng.randint(1, 400) * 5), str(rng.randint(28, 95) / 10), str(rng.randint(240, 330) / 10)
         register.append(f"{day},{farmer},{','.join(milk)}\n")
         rows.append(statement_row(day, *milk))
+        unrepaired_rows.append(statement_row(day, *milk, with_repair=False))
 
 write("chart.csv", chart_text(lambda row, column: chart[row][column]))
 write("milk.csv", "".join(register))
@@ -175,9 +179,14 @@ payments = [
     pay_row(farmer, rows) + [f"no rate for {sum(row[4] == '-' for row in rows)} deliveries"]
     for farmer, rows in due.items()
 ]
-payments.append(pay_row("Total", [row for rows in due.values() for row in rows]))
-printed = run("pay", "chart.csv", "milk.csv", "--terms", "terms.csv").splitlines()[1:]
-assert [line.split(maxsplit=5) for line in printed] == payments
+all_rows = [row for rows in due.values() for row in rows]
+payments.append(pay_row("Total", all_rows))
+table, notice = run("pay", "chart.csv", "milk.csv", "--terms", "terms.csv").split("\n\n")
+assert [line.split(maxsplit=5) for line in table.splitlines()[1:]] == payments
+
+cost = show(total(all_rows, 8) - total(unrepaired_rows, 8))
+count = sum("repaired cell" in row[10] for row in all_rows)
+assert notice == f"Repaired cells add Rs {cost} to the new total, on {count:,} deliveries. Run audit to see them.\n"
 
 # A center that saves the repair passes the audit, and pays each farmer the same new amount.
 write("saved.csv", run("repair", "chart.csv"))
