@@ -17,9 +17,6 @@ The spec gives no formula, file format or terms, so these are the choices that w
 - **Should an unlikely reading be refused, such as 41 typed for 4.1?** The spec sets no limits, so
   only impossible ones are. Anything above the chart gets its top band, with no note, so on the
   sample chart that slip earns Rs 43.90 a litre and not 32.50. The center could set limits instead.
-- **Should `pay` use a repair that nobody has approved?** It does, and doesn't say so. One rate
-  that's too high spreads to all better milk: 286.0 typed for 28.60 takes the sample's total from
-  Rs 1,887.85 to 12,894.70. The audit shows it. `pay` could instead refuse a chart that fails.
 - **Is a repeated row a second delivery?** Yes, since morning and evening may be alike, so a day
   that's pasted twice is paid twice. With a column for the shift, repeats could be refused.
 - **Do farmers have member numbers?** Only the name is used. Two farmers named Ram get one
@@ -44,6 +41,8 @@ The spec gives no formula, file format or terms, so these are the choices that w
 9. The audit lists each faulty cell once, with the rate that `repair` gives it, and exits with 1
    exactly when there's a cell to raise.
 10. What `repair` prints reads back as the same chart, so it's safe to save it and pay from it.
+11. Whenever `pay` pays from a repaired cell, it says so, with the cost exact to the paisa and never
+    negative.
 
 ## Other rules
 - One bad row stops the run, and nothing is printed but the error. So does an amount that's too
@@ -68,3 +67,5 @@ The spec gives no formula, file format or terms, so these are the choices that w
 - A gap that can't be repaired is listed by every audit, but doesn't make it exit with 1.
 - The repaired chart's corner cell is always `fat/snf`.
 - With a saved repair as the chart, the new payments stay the same, but the old ones use its rates.
+- `pay` prints its line about repaired cells even if they add Rs 0.00, and still exits with 0. A
+  large count has commas, as in "1,200 deliveries". `statements` has no such line.

@@ -29,6 +29,13 @@ tmp/main.foreign beside the program. It only reads the files that you name, and 
     Ganesh More    15.50   239.20   228.80   -10.40  no rate for 1 delivery
     Total          59.75  1699.99  1889.36  +189.37
 
+    Repaired cells add Rs 181.31 to the new total, on 3 deliveries. Run audit to see them.
+
+That last line appears if any delivery is in a cell that the repair raised or filled. Its amount is
+the new total, less what the same deliveries would earn from the unrepaired chart, by exact bands
+and with the same terms. Look at it before you pay, since one rate that's typed too high raises the
+cells for all better milk.
+
 `statements` shows how each delivery was priced, and `repair` prints the repaired chart as CSV.
 
     $ tmp/main statements sample/chart.csv sample/deliveries.csv --terms sample/terms.csv
@@ -89,6 +96,11 @@ These hold for every chart, set of terms and list of deliveries, in a run that f
   up to the center's totals. The cells of a row of totals hold exactly those sums.
 - Working out one delivery's new price, or adding up the statements, only fails for a figure that's
   too large to hold. That nothing between those steps refuses a good register is only tested.
+
+**The cost of a repair**
+- `pay` follows its table with the line about repaired cells exactly when a delivery is in one. The
+  line has the number of those deliveries, and their cost, exact to the paisa and never negative.
+- Working out that cost only fails if a new price or the new total is itself too large to hold.
 
 ## What's checked on every run
 - The Python module gives one answer for each delivery, and none is negative or not a number.

@@ -99,7 +99,8 @@ fn pay_outcome(prices: Chart, center_terms: [Term], register: [Delivery]) -> Out
   claim if succeeds { paise >= 0 }
 
   lines = payroll.price_lines(prices, center_terms, register)
-  Outcome { output: report.summary(payroll.gather(lines)) }
+  added = repair_cost.of(prices, center_terms, register)
+  Outcome { output: report.summary(payroll.gather(lines)) + report.repair_notice(added) }
 }
 
 fn run(command: Command) -> Outcome {

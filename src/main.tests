@@ -148,6 +148,14 @@ test "a repaired cell is pointed out even if deductions take all that it adds" w
   })
 }
 
+test "a gap that's filled with a rate of 0 is a repaired cell" with scenarios {
+  with_tool(() => {
+    write_file("zero.csv", ",8\n3,0\n4,\n")
+    write_file("one.csv", "{header}2027-01-01,Asha,2,4,28\n")
+    expect run_command("pay zero.csv one.csv").stdout.contains("Rs 0.00 to the new total, on 1 ")
+  })
+}
+
 test "a row of commas at the top of each file changes nothing" with scenarios {
   with_tool(() => {
     command = "statements chart.csv milk.csv --terms terms.csv"

@@ -47,6 +47,13 @@ pub spec fn Price.adds_up(self, litres: Litres) -> Bool {
     and -50 < 100 * @amount.units - @rate.units * litres.units <= 50
 }
 
+pub spec fn is_too_large(prices: Chart, terms: [Term], milk: Milk) -> Bool {
+  prices.rate(milk.fat, milk.solids) is some(rate)
+    and (rate.units + paise_for(terms, :incentive, milk) > Int.max_value()
+      or paise_for(terms, :deduction, milk) > Int.max_value()
+      or paise_due(prices, terms, milk) > Int.max_value())
+}
+
 pub fn price(prices: Chart, terms: [Term], milk: Milk) -> Price {
   claim if succeeds { result.is_right(prices, terms, milk) }
   claim if succeeds { result.adds_up(milk.litres) }
@@ -55,12 +62,7 @@ pub fn price(prices: Chart, terms: [Term], milk: Milk) -> Price {
   claim if succeeds { result.amount >= 0 }
 
   // Milk is only refused if one of its figures is too large to hold.
-  claim if fails {
-    prices.rate(milk.fat, milk.solids) is some(rate)
-      and (rate.units + paise_for(terms, :incentive, milk) > Int.max_value()
-        or paise_for(terms, :deduction, milk) > Int.max_value()
-        or paise_due(prices, terms, milk) > Int.max_value())
-  }
+  claim if fails { is_too_large(prices, terms, milk) }
 
   chart_rate = prices.rate(milk.fat, milk.solids)
     else return Price { chart_rate: none, incentives: 0, deductions: 0, rate: 0, amount: 0 }

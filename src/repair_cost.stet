@@ -2,10 +2,12 @@
 // better milk, so the center has to be told.
 import ./chart { Chart }
 import ./deliveries { Delivery }
-import ./pricing
+import ./pricing { TooLarge }
 import ./repair
 import ./terms { Term }
-import ./units { Milk }
+import ./units { Milk, Rupees }
+
+pub data RepairCost { deliveries: Size, amount: Rupees }
 
 // The milk is in a cell that the repair raises or fills.
 spec fn is_raised(prices: Chart, milk: Milk) -> Bool {
@@ -23,4 +25,34 @@ spec fn paise_for_all(prices: Chart, terms: [Term], register: [Delivery]) -> Int
 // The new total, less what the same deliveries would earn from the chart as it stands.
 pub spec fn paise_added(prices: Chart, terms: [Term], register: [Delivery]) -> Int {
   paise_for_all(repair.repaired(prices), terms, register) - paise_for_all(prices, terms, register)
+}
+
+// `prices` is the chart before its repair.
+pub fn of(prices: Chart, terms: [Term], register: [Delivery]) -> RepairCost {
+  claim if succeeds {
+    result.deliveries == deliveries_raised(prices, register)
+      and result.amount.units == paise_added(prices, terms, register)
+      and result.amount >= 0
+  }
+
+  // This refuses nothing that could be paid.
+  claim if fails {
+    register.any(delivery => pricing.is_too_large(repair.repaired(prices), terms, delivery.milk))
+      or paise_for_all(repair.repaired(prices), terms, register) > Int.max_value()
+  }
+
+  repaired = repair.repaired(prices)
+  var count: Size = 0, amount: Rupees = 0
+  for at, delivery in register {
+    invariant count == deliveries_raised(prices, register[..at])
+    invariant amount.units == paise_added(prices, terms, register[..at]) and amount >= 0
+
+    milk = delivery.milk
+    if repaired.rate(milk.fat, milk.solids) == prices.rate(milk.fat, milk.solids) { continue }
+    added = pricing.price(repaired, terms, milk).amount - pricing.price(prices, terms, milk).amount
+    amount = amount.checked_add(added) else fail TooLarge {}
+    count += 1
+  }
+
+  RepairCost { deliveries: count, amount }
 }

@@ -2,6 +2,7 @@
 import unicode
 import ./chart { Chart }
 import ./payroll { Line, Payroll, Statement, Totals }
+import ./repair_cost { RepairCost }
 import ./terms { Term }
 import ./units { Rupees, show_reading }
 
@@ -14,6 +15,13 @@ pub fn summary(payroll: Payroll) -> Text {
 
   rows.push(summary_row("Total", payroll.totals))
   unicode.format_table(rows, [:left, :right, :right, :right, :right])
+}
+
+// Follows the summary. It's empty if no delivery was paid from a repaired cell.
+pub fn repair_notice(cost: RepairCost) -> Text {
+  if cost.deliveries == 0 { return "" }
+  count = cost.deliveries.with_noun("delivery", "deliveries")
+  "\nRepaired cells add Rs {cost.amount} to the new total, on {count}. Run audit to see them.\n"
 }
 
 // Read as a number, the cell is exactly this figure.
