@@ -258,6 +258,40 @@ test "one bad row stops the run, so that nobody is paid short" with scenarios {
   })
 }
 
+test "a reading that has lost its decimal point is refused, with the limit" with scenarios {
+  command = each("pay", "statements")
+  (readings, problem) = each(
+    ("41,28", "fat: must be a percentage from 0 to 15"),
+    ("410,28", "fat: must be a percentage from 0 to 15"),
+    ("15.01,28", "fat: must be a percentage from 0 to 15"),
+    ("4.1,280", "clr: can't be above 40"),
+    ("4.1,40.01", "clr: can't be above 40"),
+  )
+  with_tool(() => {
+    write_file("slip.csv", "{header}2027-01-01,Asha,10,4.1,28\n2027-01-01,Ravi,10,{readings}\n")
+    expect run_command("{command} chart.csv slip.csv") == refusal("slip.csv: {problem}, on line 3")
+  })
+}
+
+test "readings may be exactly on their limits, and a threshold above them" with scenarios {
+  stdout = """
+    Farmer  Litres  Old Rs  New Rs  Change
+    Asha     10.00  312.00  325.00  +13.00
+    Ravi      2.00   87.80   87.80    0.00
+    Total    12.00  399.80  412.80  +13.00
+
+    """
+  with_tool(() => {
+    write_file("top.csv", "{header}2027-01-01,Asha,10,4.1,28\n2027-01-01,Ravi,2,15,40\n")
+    write_file("rich.csv", "{terms_header}Very rich,incentive,1,fat,20\n")
+    expect run_command("pay chart.csv top.csv --terms rich.csv") == CommandResult { stdout }
+
+    // So may a chart's edge.
+    write_file("tall.csv", concat([sample_chart, "41,50,50,50,50,50\n"]))
+    expect run_command("pay tall.csv top.csv --terms rich.csv") == CommandResult { stdout }
+  })
+}
+
 test "ditto marks on two rows don't make a delivery vanish" with scenarios {
   register = """
     date,farmer,litres,fat,clr,shift
