@@ -13,7 +13,15 @@ data Row { date: time.Date, farmer: Name, litres: Litres, fat: PercentEntry, clr
 Row is csv.Csv
 
 // `farmer_key` is the same for every way of typing the farmer's name.
-pub data Delivery { date: time.Date, farmer: Text, farmer_key: Text, clr: Clr, milk: Milk }
+pub type Delivery {
+  pub readonly date: time.Date,
+  pub readonly farmer: Text,
+  pub readonly farmer_key: Text,
+  pub readonly clr: Clr,
+  pub readonly milk: Milk,
+}
+  // Nobody is paid for a reading so high that it must be a typing slip.
+  claim @milk.fat <= 15 and @clr <= 40
 
 pub data ImpossibleMilk { line: Size }
 
