@@ -14,9 +14,6 @@ The spec gives no formula, file format or terms, so these are the choices that w
 - **What does milk earn if it's below the chart, or in a gap with no priced cell at or below it?**
   Nothing, since there's no rate to go by. Such deliveries are pointed out, and never dropped.
 - **May deductions be more than the milk earns?** No. They stop at zero, for each delivery.
-- **Should an unlikely reading be refused, such as 41 typed for 4.1?** The spec sets no limits, so
-  only impossible ones are. Anything above the chart gets its top band, with no note, so on the
-  sample chart that slip earns Rs 43.90 a litre and not 32.50. The center could set limits instead.
 - **Is a repeated row a second delivery?** Yes, since morning and evening may be alike, so a day
   that's pasted twice is paid twice. With a column for the shift, repeats could be refused.
 - **Do farmers have member numbers?** Only the name is used. Two farmers named Ram get one
@@ -43,6 +40,7 @@ The spec gives no formula, file format or terms, so these are the choices that w
 10. What `repair` prints reads back as the same chart, so it's safe to save it and pay from it.
 11. Whenever `pay` pays from a repaired cell, it says so, with the cost exact to the paisa and never
     negative.
+12. No delivery with fat above 15 or CLR above 40 is paid.
 
 ## Other rules
 - One bad row stops the run, and nothing is printed but the error. So does an amount that's too

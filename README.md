@@ -49,7 +49,9 @@ All three are CSV, and sample/ has one of each.
 - **The chart** has the lower edges of the SNF bands across the top, those of the fat bands down the
   side, and rupees per litre in the cells. A band runs up to the next edge, and the last has no top.
 - **Deliveries** have a `date`, `farmer`, `litres`, `fat` and `clr`, which is the corrected
-  lactometer reading. SNF is estimated as `clr / 4 + 0.21 × fat + 0.36`.
+  lactometer reading. SNF is estimated as `clr / 4 + 0.21 × fat + 0.36`. A delivery is refused if
+  its fat is above 15 or its CLR is above 40, as when a decimal point is lost. Exactly 15 and 40 are
+  accepted, and these limits don't apply to a chart's edges or a term's threshold.
 - **Terms** are optional. Each has a `name`, a `kind` (incentive or deduction) and rupees
   `per_litre`. With a `measure` (fat, snf or litres) and a `threshold`, an incentive applies from
   the threshold up, and a deduction below it. With both cells empty, it always applies.
@@ -81,6 +83,7 @@ These hold for every chart, set of terms and list of deliveries, in a run that f
   text, with the counts in its last line, is only tested.
 
 **A delivery**
+- None with fat above 15 or CLR above 40 is paid. Accepting those up to the limits is only tested.
 - An incentive applies from its threshold up, and a deduction below it. Milk that's exactly on a
   threshold gets the incentive, and not the deduction.
 - Chart is the rate in the repaired chart, Plus is all the incentives that apply, and Less is all

@@ -4,12 +4,15 @@ import time
 import ./names { Name }
 import ./old_module { BadAnswer, OldModule, Sample }
 import ./records
-import ./units { Entry, Litres, Milk, PercentEntry, Reading, is_same_number, to_percent }
+import ./units { Entry, Litres, Milk, Reading, is_same_number, to_percent }
+
+// This isn't built on PercentEntry, whose message would give the wrong limit for 410.
+type Fat = Entry where 0 <= it <= 15, "must be a percentage from 0 to 15"
 
 // The corrected lactometer reading. 28.0 means a density of 1.028.
-pub type Clr = Entry where it >= 0, "can't be negative"
+pub type Clr = Entry where it >= 0, "can't be negative", it <= 40, "can't be above 40"
 
-data Row { date: time.Date, farmer: Name, litres: Litres, fat: PercentEntry, clr: Clr }
+data Row { date: time.Date, farmer: Name, litres: Litres, fat: Fat, clr: Clr }
 Row is csv.Csv
 
 // `farmer_key` is the same for every way of typing the farmer's name.

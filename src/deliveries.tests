@@ -11,11 +11,11 @@ test "a register is read as a spreadsheet saves it" {
 
 test "the estimate is the formula's exact value, across a lactometer's scale" {
   var samples = List<(Int, Int)>(), text = Text(header)
-  for fat in 0..=1200 by 10 {
+  for fat in 0..=1500 by 10 {
     for clr in 0..=4000 by 50 { samples.push((fat, clr)) }
   }
 
-  for fat in 0..=1200 { samples.push((fat, 2001 + fat)) }
+  for fat in 0..=1500 { samples.push((fat, 2001 + fat)) }
   for (fat, clr) in samples {
     text.add("2027-01-01,A,1,{Entry.units(fat)},{Entry.units(clr)}\n")
   }
@@ -36,10 +36,15 @@ test "a value that's out of range is refused, with its column" {
     ("2027-01-01,\u{200b},1,4,28", "farmer"),
     ("2027-01-01,A,0,4,28", "litres"),
     ("2027-01-01,A,1.005,4,28", "litres"),
+    ("2027-01-01,A,1,-0.01,28", "fat"),
+    ("2027-01-01,A,1,80,28", "fat"),
     ("2027-01-01,A,1,101,28", "fat"),
     ("2027-01-01,A,1,,28", "fat"),
     ("2027-01-01,A,1,4,-1", "clr"),
     ("2027-01-01,A,1,4,1.028", "clr"),
+    ("2027-01-01,A,1,4,379.2", "clr"),
+    ("2027-01-01,A,1,4,400", "clr"),
+    ("2027-01-01,A,1,4,90000000000000000", "clr"),
   )
   _ = read("{header}{row}") catch csv.RecordError(e) {
     expect e.line == 2 and e.column == column
@@ -49,18 +54,23 @@ test "a value that's out of range is refused, with its column" {
   panic("the row was accepted")
 }
 
+// Readings within their limits only come to this if a center changes the estimate's constants.
 test "milk that's more than all solids is refused" {
-  readings = each("80,28", "4,400", "4,90000000000000000")
-  expect read("{header}2027-01-01,A,1,{readings}") fails ImpossibleMilk { line: 2 }
+  OldModule.estimate_solids.answer_next(:ok([each(97.0, 101.2, 2.25e16)]))
+  expect read("{header}2027-01-01,A,1,4,28") fails ImpossibleMilk { line: 2 }
 }
 
 test "fat and solids may come to exactly 100%, and no more" {
-  expect read("{header}2027-01-01,A,1,4,379.2")[0].milk.solids == 96
-  expect read("{header}2027-01-01,A,1,4,379.21") fails ImpossibleMilk { line: 2 }
+  OldModule.estimate_solids.answer_next(:ok([96.0]))
+  expect read("{header}2027-01-01,A,1,4,28")[0].milk.solids == 96
+  OldModule.estimate_solids.answer_next(:ok([96.0001]))
+  expect read("{header}2027-01-01,A,1,4,28") fails ImpossibleMilk { line: 2 }
 }
 
 test "a blank row counts toward the line number" {
-  expect read("{header},,,,\n2027-01-01,A,1,80,28") fails ImpossibleMilk { line: 3 }
+  expect read("{header},,,,\n2027-01-01,A,1,80,28") fails csv.RecordError { line: 3, .. }
+  OldModule.estimate_solids.answer_next(:ok([97.0]))
+  expect read("{header},,,,\n2027-01-01,A,1,4,28") fails ImpossibleMilk { line: 3 }
 }
 
 test "a missing column is refused, even with no deliveries" {
