@@ -292,6 +292,29 @@ test "readings may be exactly on their limits, and a threshold above them" with 
   })
 }
 
+test "a term that's listed twice isn't charged twice" with scenarios {
+  rows = """
+    Chilling,deduction,0.30,,
+    Full can,incentive,0.25,litres,10
+    chilling,deduction,0.30,,
+    """
+  with_tool(() => {
+    write_file("twice.csv", "{terms_header}{rows}")
+    command = each("pay", "statements")
+    expect run_command("{command} chart.csv milk.csv --terms twice.csv")
+      == refusal("twice.csv: line 4: an earlier term has the same name")
+  })
+}
+
+test "a term with no name isn't charged" with scenarios {
+  with_tool(() => {
+    write_file("nameless.csv", "{terms_header},deduction,1.00,,\n")
+    command = each("pay", "statements")
+    expect run_command("{command} chart.csv milk.csv --terms nameless.csv")
+      == refusal("nameless.csv: name: can't be blank, on line 2")
+  })
+}
+
 test "ditto marks on two rows don't make a delivery vanish" with scenarios {
   register = """
     date,farmer,litres,fat,clr,shift
