@@ -12,7 +12,7 @@ import ./pricing { TooLarge }
 import ./repair
 import ./repair_cost
 import ./report
-import ./terms { Term }
+import ./terms { Term, have_own_names }
 import ./units { Rupees }
 
 // Audits a milk price chart, and compares each farmer's old and new payments.
@@ -82,6 +82,7 @@ fn repair_outcome(prices: Chart) -> Outcome {
 }
 
 fn pay_outcome(prices: Chart, center_terms: [Term], register: [Delivery]) -> Outcome {
+  proved require have_own_names(center_terms)
   spec count = repair_cost.deliveries_raised(prices, register)
   spec paise = repair_cost.paise_added(prices, center_terms, register)
 

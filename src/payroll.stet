@@ -4,7 +4,7 @@ import ./deliveries { Delivery }
 import ./old_pricing { OldPrice }
 import ./pricing { Price, TooLarge }
 import ./repair
-import ./terms { Term }
+import ./terms { Term, have_own_names }
 import ./units { Entry, Rupees }
 
 pub data Line { delivery: Delivery, old_price: OldPrice, new_price: Price }
@@ -43,6 +43,7 @@ pub data Payroll { statements: List<Statement>, totals: Totals }
 
 // The old price comes from the chart as it stands, and the new one from the repaired chart.
 pub fn price_lines(prices: Chart, terms: [Term], register: [Delivery]) -> List<Line> {
+  proved require have_own_names(terms)
   claim if succeeds {
     result.size == register.size and every at, line in result {
       line.delivery == register[at]

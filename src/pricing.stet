@@ -1,7 +1,7 @@
 // The new price of a delivery: its cell's rate, plus incentives, less deductions.
 import ./chart { Chart }
 import ./repair
-import ./terms { Kind, Term }
+import ./terms { Kind, Term, have_own_names }
 import ./units { Litres, Milk, Rate, Rupees }
 
 // All but the amount are per litre. `deductions` is what was taken, which may be less than is due.
@@ -55,6 +55,9 @@ pub spec fn is_too_large(prices: Chart, terms: [Term], milk: Milk) -> Bool {
 }
 
 pub fn price(prices: Chart, terms: [Term], milk: Milk) -> Price {
+  // Nobody is charged twice under one name, or with no reason given.
+  proved require have_own_names(terms)
+
   claim if succeeds { result.is_right(prices, terms, milk) }
   claim if succeeds { result.adds_up(milk.litres) }
 

@@ -4,7 +4,7 @@ import ./chart { Chart }
 import ./deliveries { Delivery }
 import ./pricing { TooLarge }
 import ./repair
-import ./terms { Term }
+import ./terms { Term, have_own_names }
 import ./units { Milk, Rupees }
 
 pub data RepairCost { deliveries: Size, amount: Rupees }
@@ -29,6 +29,7 @@ pub spec fn paise_added(prices: Chart, terms: [Term], register: [Delivery]) -> I
 
 // `prices` is the chart before its repair.
 pub fn of(prices: Chart, terms: [Term], register: [Delivery]) -> RepairCost {
+  proved require have_own_names(terms)
   claim if succeeds {
     result.deliveries == deliveries_raised(prices, register)
       and result.amount.units == paise_added(prices, terms, register)

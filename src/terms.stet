@@ -1,5 +1,6 @@
 // The center's incentives and deductions, each of which is an amount per litre.
 import csv
+import ./names { Name }
 import ./records
 import ./units { Entry, Litres, Milk, Percent, PercentEntry, Rate, is_same_number, to_percent }
 
@@ -45,6 +46,14 @@ pub fn Term.applies_to(self, milk: Milk) -> Bool {
   }
 }
 
+// No name is blank, and no two are the same, by the rules for farmers' names.
+pub spec fn have_own_names(terms: [Term]) -> Bool {
+  every at, term in terms {
+    Name.of(term.name) is not none
+      and every earlier in terms[..at] { names.key(earlier.name) != names.key(term.name) }
+  }
+}
+
 type Measure = fat | snf | litres
 data Row { name: Text, kind: Kind, per_litre: Rate, measure: Measure?, threshold: Entry? }
 Row is csv.Csv
@@ -62,6 +71,8 @@ InvalidTerm is Shown {
 }
 
 pub fn read(text: Str) -> List<Term> {
+  claim if succeeds { have_own_names(result) }
+
   records.read<Row>(text).map(((line, row)) => {
     threshold = read_threshold(row) catch problem { fail InvalidTerm { line, problem } }
     Term { name: row.name, kind: row.kind, per_litre: row.per_litre, threshold }
