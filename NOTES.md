@@ -21,8 +21,6 @@ The spec gives no formula, file format or terms, so these are the choices that w
 - **Should a chart's layout be checked?** Its corner is only a label. A chart with fat across the
   top, or with no row of SNF edges, can pass the audit, and then most milk has no rate. Requiring
   `fat/snf` in the corner would catch those, but refuse charts with other labels.
-- **Must a term have a name of its own?** No. One with no name is charged with no reason on the
-  statement, and one that's listed twice is charged twice. Both could be refused.
 
 ## Rules that must always hold
 1. Better milk never earns less: in a repaired chart, more fat or more solids never lowers the rate,
@@ -41,6 +39,7 @@ The spec gives no formula, file format or terms, so these are the choices that w
 11. Whenever `pay` pays from a repaired cell, it says so, with the cost exact to the paisa and never
     negative.
 12. No delivery with fat above 15 or CLR above 40 is paid.
+13. No term is applied without a name of its own.
 
 ## Other rules
 - One bad row stops the run, and nothing is printed but the error. So does an amount that's too
@@ -53,7 +52,8 @@ The spec gives no formula, file format or terms, so these are the choices that w
   them apart, such as a member number after it.
 - The whole file of deliveries is one pay period, whatever its dates.
 - Farmers are listed in the order of their first rows, and deliveries in the file's order.
-- Terms add up, so two incentives for fat both apply to milk that reaches both thresholds.
+- Terms with different names add up, so two incentives for fat both apply to milk that reaches both
+  thresholds. Their names are compared as farmers' are, whatever the rest of the row says.
 - All the terms go in one file, and a second `--terms` is refused.
 - Blank rows are ignored in all three files, even above the headings, and whatever their length.
   They still count toward an error's line number.

@@ -54,7 +54,9 @@ All three are CSV, and sample/ has one of each.
   accepted, and these limits don't apply to a chart's edges or a term's threshold.
 - **Terms** are optional. Each has a `name`, a `kind` (incentive or deduction) and rupees
   `per_litre`. With a `measure` (fat, snf or litres) and a `threshold`, an incentive applies from
-  the threshold up, and a deduction below it. With both cells empty, it always applies.
+  the threshold up, and a deduction below it. With both cells empty, it always applies. A term is
+  refused if its name is blank or the same as an earlier one's. As with farmers' names, case, extra
+  spaces and invisible characters don't count.
 
 A delivery earns its litres times its cell's rate plus incentives less deductions, to the nearest
 paisa, with a half going to the farmer. It never earns less than zero, and milk with no rate earns
@@ -84,6 +86,8 @@ These hold for every chart, set of terms and list of deliveries, in a run that f
 
 **A delivery**
 - None with fat above 15 or CLR above 40 is paid. Accepting those up to the limits is only tested.
+- No term is applied unless it has a name that no other term has. Deciding which names are blank or
+  the same, and accepting terms whose names differ, are only tested.
 - An incentive applies from its threshold up, and a deduction below it. Milk that's exactly on a
   threshold gets the incentive, and not the deduction.
 - Chart is the rate in the repaired chart, Plus is all the incentives that apply, and Less is all

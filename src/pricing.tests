@@ -31,7 +31,7 @@ test "milk with no rate gets no incentive and no deduction" {
 
 test "an amount that's too large to hold is refused" {
   huge = "A,incentive,90000000000000000,,\n"
-  expect price_with(each(huge, huge + huge), Milk {
+  expect price_with(each(huge, huge + huge.replace("A", "B")), Milk {
     litres: 2,
     fat: 5,
     solids: 9,

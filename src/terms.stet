@@ -55,13 +55,14 @@ pub spec fn have_own_names(terms: [Term]) -> Bool {
 }
 
 type Measure = fat | snf | litres
-data Row { name: Text, kind: Kind, per_litre: Rate, measure: Measure?, threshold: Entry? }
+data Row { name: Name, kind: Kind, per_litre: Rate, measure: Measure?, threshold: Entry? }
 Row is csv.Csv
 
 pub table Problem | message: Str {
   half_given      | "give both a measure and a threshold, or neither"
   not_percent     | "a threshold for fat or snf must be from 0 to 100"
   not_litres      | "a threshold for litres must be above 0"
+  repeated_name   | "an earlier term has the same name"
 }
 
 pub data InvalidTerm { line: Size, problem: Problem }
@@ -73,10 +74,17 @@ InvalidTerm is Shown {
 pub fn read(text: Str) -> List<Term> {
   claim if succeeds { have_own_names(result) }
 
-  records.read<Row>(text).map(((line, row)) => {
+  var found = List<Term>(), taken = Set<Text>()
+  for (line, row) in records.read<Row>(text) {
+    invariant have_own_names(found)
+    invariant every term in found { taken.has(names.key(term.name)) }
+
+    if not taken.add(names.key(row.name)) { fail InvalidTerm { line, problem: :repeated_name } }
     threshold = read_threshold(row) catch problem { fail InvalidTerm { line, problem } }
-    Term { name: row.name, kind: row.kind, per_litre: row.per_litre, threshold }
-  })
+    found.push(Term { name: row.name, kind: row.kind, per_litre: row.per_litre, threshold })
+  }
+
+  found
 }
 
 fn read_threshold(row: Row) -> Threshold? {

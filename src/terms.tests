@@ -41,3 +41,21 @@ test "a threshold that can't be used is refused" {
 test "a negative incentive can't stand in for a deduction" {
   expect read("{header}A,incentive,-1,fat,4") fails csv.RecordError { line: 2, .. }
 }
+
+test "a name is only used once, however it's typed and whatever the rest of the row says" {
+  name = each("Full can", " FULL  CAN ", "Full\u{a0}can", "\u{202a}Fu\u{200d}ll can\u{200b}")
+  rest = each("incentive,1,litres,10", "incentive,2,litres,20", "deduction,0,,")
+  text = "{header}Full can,incentive,1,litres,10\n,,,,\nB,deduction,1,,\n{name},{rest}"
+  expect read(text) fails InvalidTerm { line: 5, problem: :repeated_name }
+}
+
+test "terms that differ only in their names are all kept" {
+  distinct: [Str] = ["Fat 4.5", "Fat 45", "Fat > 4", "Fat < 4", "दर्या", "दर्\u{200d}या"]
+  rows = distinct.map(name => "{name},deduction,0.30,,\n").join("")
+  expect read("{header}{rows}").size == distinct.size
+}
+
+test "a name with nothing to see is refused" {
+  name = each("", " ", "\u{a0}", "\u{200b}", "\u{200d} \u{feff}")
+  expect read("{header}A,incentive,1,,\n{name},deduction,0,,") fails csv.RecordError { line: 3, .. }
+}
