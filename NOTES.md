@@ -1,26 +1,9 @@
 # Notes
 
 ## Open questions about the spec
-The spec gives no formula, file format or terms, so these are the choices that were made.
-
-- **Which estimate does the center use?** Richmond's formula, `SNF = CLR / 4 + 0.21 × fat + 0.36`,
-  from a lactometer reading that's already corrected for temperature. Dairies differ in the
-  constants, which are at the top of old/milk_rates.py. The estimate is only exact while they have
-  at most two decimal places.
-- **What are "both payments"?** The old one is the Python module's, from the chart as it stands,
-  with no deductions or incentives. The new one uses the repaired chart and the center's terms.
-- **What is a gap?** An empty cell. A band runs up to the next band's edge, so there's nothing
-  between two bands.
-- **What does milk earn if it's below the chart, or in a gap with no priced cell at or below it?**
-  Nothing, since there's no rate to go by. Such deliveries are pointed out, and never dropped.
-- **May deductions be more than the milk earns?** No. They stop at zero, for each delivery.
-- **Is a repeated row a second delivery?** Yes, since morning and evening may be alike, so a day
-  that's pasted twice is paid twice. With a column for the shift, repeats could be refused.
-- **Do farmers have member numbers?** Only the name is used. Two farmers named Ram get one
-  statement, even if another column tells them apart, and a ditto mark is taken for a name.
-- **Should a chart's layout be checked?** Its corner is only a label. A chart with fat across the
-  top, or with no row of SNF edges, can pass the audit, and then most milk has no rate. Requiring
-  `fat/snf` in the corner would catch those, but refuse charts with other labels.
+- **Should rates and litres have limits, as fat and CLR do?** They have none, so a lost decimal
+  point is paid without a word in a delivery's litres or a term's amount. So is one in the chart's
+  last cell, such as 439.0 for 43.90, since there's no better milk for a repair to raise.
 
 ## Rules that must always hold
 1. Better milk never earns less: in a repaired chart, more fat or more solids never lowers the rate,
@@ -42,14 +25,25 @@ The spec gives no formula, file format or terms, so these are the choices that w
 13. No term is applied without a name of its own.
 
 ## Other rules
+- SNF is estimated by Richmond's formula, `CLR / 4 + 0.21 × fat + 0.36`, from a lactometer reading
+  that's already corrected for temperature. A center may change the constants, at the top of
+  old/milk_rates.py. The estimate is only exact while they have at most two decimal places.
+- The old payment is the Python module's, from the chart as it stands, with no deductions or
+  incentives. The new one uses the repaired chart and the center's terms.
+- A gap is an empty cell. A band runs up to the next band's edge, so nothing lies between two bands.
+- Milk earns nothing if it's below the chart, or in a gap with no priced cell at or below it. Such
+  deliveries are pointed out, and never dropped.
+- Deductions stop at zero, for each delivery.
+- A repeated row is a second delivery, since morning and evening may be alike.
+- The chart's corner is only a label, and fat always runs down the side.
 - One bad row stops the run, and nothing is printed but the error. So does an amount that's too
   large to count in 64 bits of paise.
 - Numbers in the files are never rounded. A band's edge may have four decimal places, and all others
   two. A delivery is refused if its fat and estimated SNF come to more than 100%.
-- A farmer is known by name, whatever its case, the spaces around it, or the kind and number of
-  spaces between its words. Invisible characters are ignored, and can't be a whole name, but a
-  joiner beside a virama is part of the spelling. Two farmers with one name need something to tell
-  them apart, such as a member number after it.
+- A farmer is known by name alone, whatever its case, the spaces around it, or the kind and number
+  of spaces between its words. Invisible characters are ignored, and can't be a whole name, but a
+  joiner beside a virama is part of the spelling. Two farmers with one name need a member number in
+  the name. A ditto mark is taken for a name.
 - The whole file of deliveries is one pay period, whatever its dates.
 - Farmers are listed in the order of their first rows, and deliveries in the file's order.
 - Terms with different names add up, so two incentives for fat both apply to milk that reaches both

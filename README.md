@@ -62,6 +62,13 @@ A delivery earns its litres times its cell's rate plus incentives less deduction
 paisa, with a half going to the farmer. It never earns less than zero, and milk with no rate earns
 nothing.
 
+## Limits
+- A repeated row is a second delivery, so a day that's pasted twice is paid twice.
+- Farmers are known by name alone, even if another column tells them apart. Two with one name need a
+  member number in the name, as in `Ram 12` and `Ram 31`.
+- The chart's corner is only a label, and fat always runs down the side. A chart with fat across the
+  top is misread, whatever its corner says.
+
 ## What's proved
 These hold for every chart, set of terms and list of deliveries, in a run that finishes.
 
@@ -127,4 +134,4 @@ These hold for every chart, set of terms and list of deliveries, in a run that f
   and notes. Error messages are only tested too.
 
 test/full_year.py runs 146,000 deliveries through the built program. It compares each row of the
-audit, the repair, the statements and the payments with a separate model.
+audit, the repair, the statements and the payments, and the repair's cost, with a separate model.
