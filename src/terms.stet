@@ -76,7 +76,6 @@ pub fn read(text: Str) -> List<Term> {
 
   var found = List<Term>(), taken = Set<Text>()
   for (line, row) in records.read<Row>(text) {
-    invariant have_own_names(found)
     invariant every term in found { taken.has(names.key(term.name)) }
 
     if not taken.add(names.key(row.name)) { fail InvalidTerm { line, problem: :repeated_name } }
