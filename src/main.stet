@@ -81,10 +81,10 @@ fn repair_outcome(prices: Chart) -> Outcome {
   Outcome { output: chart_file.write(repair.repaired(prices)) }
 }
 
-fn pay_outcome(prices: Chart, center_terms: [Term], register: [Delivery]) -> Outcome {
+fn pay_outcome(prices: Chart, center_terms: [Term], take register: List<Delivery>) -> Outcome {
   proved require have_own_names(center_terms)
-  spec count = repair_cost.deliveries_raised(prices, register)
-  spec paise = repair_cost.paise_added(prices, center_terms, register)
+  spec count = repair_cost.deliveries_raised(prices, old register)
+  spec paise = repair_cost.paise_added(prices, center_terms, old register)
 
   // The table stands alone unless a delivery is paid from a repaired cell. Then the cost follows.
   claim if succeeds {
@@ -101,6 +101,7 @@ fn pay_outcome(prices: Chart, center_terms: [Term], register: [Delivery]) -> Out
 
   lines = payroll.price_lines(prices, center_terms, register)
   added = repair_cost.of(prices, center_terms, register)
+  _ = take register  // Free it before the statements make another copy of every delivery.
   Outcome { output: report.summary(payroll.gather(lines)) + report.repair_notice(added) }
 }
 
