@@ -23,6 +23,8 @@ spec fn paise_per_litre(prices: Chart, terms: [Term], milk: Milk) -> Int {
 
 // The litres times the rate, to the nearest paisa. A half goes to the farmer.
 pub spec fn paise_due(prices: Chart, terms: [Term], milk: Milk) -> Int {
+  claim result >= 0
+
   (paise_per_litre(prices, terms, milk) * milk.litres.units + 50) / 100
 }
 
