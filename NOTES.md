@@ -1,9 +1,9 @@
 # Notes
 
 ## Open questions about the spec
-- **Should rates and litres have limits, as fat and CLR do?** They have none, so a lost decimal
-  point is paid without a word in a delivery's litres or a term's amount. So is one in the chart's
-  last cell, such as 439.0 for 43.90, since there's no better milk for a repair to raise.
+- **Should `carry` replace control characters, as the tables do?** Its names are to be "tidied as
+  printed names are", and a table shows a tab or a line break as U+FFFD. That would turn a carried
+  name into another farmer's, so `carry` keeps such characters, in items too.
 
 ## Rules that must always hold
 1. Better milk never earns less: in a repaired chart, more fat or more solids never lowers the rate,
@@ -19,10 +19,16 @@
 9. The audit lists each faulty cell once, with the rate that `repair` gives it, and exits with 1
    exactly when there's a cell to raise.
 10. What `repair` prints reads back as the same chart, so it's safe to save it and pay from it.
-11. Whenever `pay` pays from a repaired cell, it says so, with the cost exact to the paisa and never
-    negative.
+11. Whenever `pay` or `payout` pays from a repaired cell, it says so, with the cost exact to the
+    paisa and never negative.
 12. No delivery with fat above 15 or CLR above 40 is paid.
 13. No term is applied without a name of its own.
+14. No paisa is lost or taken twice. For each farmer and the center, Earned is Recovered plus To
+    pay, and the dues given equal Recovered plus what `carry` prints.
+15. What `carry` prints always reads back as dues.
+16. I never lose more than the share, or more than I owe, or anything for another farmer's dues.
+17. Better milk never lowers my To pay.
+18. Periods that meet end to end earn me exactly what the whole span does.
 
 ## Other rules
 - SNF is estimated by Richmond's formula, `CLR / 4 + 0.21 × fat + 0.36`, from a lactometer reading
@@ -44,17 +50,23 @@
   of spaces between its words. Invisible characters are ignored, and can't be a whole name, but a
   joiner beside a virama is part of the spelling. Two farmers with one name need a member number in
   the name. A ditto mark is taken for a name.
-- The whole file of deliveries is one pay period, whatever its dates.
-- Farmers are listed in the order of their first rows, and deliveries in the file's order.
+- With no `--from` or `--to`, the whole file of deliveries is one pay period. A delivery outside the
+  period is checked but not priced, so its amount can't be too large.
+- `payout`, `carry` and `statements --dues` all refuse a payday whose total Owed is too large to
+  count. Dues after `--to` aren't added up.
+- Farmers are listed in the order of their first rows in the period, and deliveries in the file's
+  order.
 - Terms with different names add up, so two incentives for fat both apply to milk that reaches both
   thresholds. Their names are compared as farmers' are, whatever the rest of the row says.
 - All the terms go in one file, and a second `--terms` is refused.
-- Blank rows are ignored in all three files, even above the headings, and whatever their length.
+- Blank rows are ignored in all four files, even above the headings, and whatever their length.
   They still count toward an error's line number.
 - A quoted cell may take several lines. But if the row's first and last lines each have the commas
   of a whole row, it's refused, since that's how stray quotes such as ditto marks hide a row.
-- Extra columns in deliveries and terms, and the case of their headings, are ignored. Only a column
-  that's used can't be repeated.
+- If a carried row would look like that, `carry` ends its item with a line break, which is ignored
+  when it's read back.
+- Extra columns in deliveries, terms and dues, and the case of their headings, are ignored. Only a
+  column that's used can't be repeated.
 - A rate of 0 is a rate and not a gap, so terms apply to it. Equal rates aren't a reversal.
 - A gap that can't be repaired is listed by every audit, but doesn't make it exit with 1.
 - The repaired chart's corner cell is always `fat/snf`.
