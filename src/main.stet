@@ -2,12 +2,14 @@
 import cli
 import io
 import system
+import time
 import ./audit
 import ./chart { Chart }
 import ./chart_file
 import ./deliveries { Delivery }
 import ./old_module { BadAnswer }
 import ./payroll
+import ./period { Period }
 import ./pricing { TooLarge }
 import ./repair
 import ./repair_cost
@@ -28,12 +30,20 @@ data Files {
   chart: cli.File,
   deliveries: cli.File,
   terms: cli.File?,  // a CSV file of incentives and deductions
-}
+  from: time.Date?,  // the period's first day, as YYYY-MM-DD
+  to: time.Date?,    // the period's last day, as YYYY-MM-DD
+} where not (from is some(first) and to is some(last) and last < first), "--from is after --to"
+
+fn Files.period(self) -> Period { Period { from: @from, to: @to } }
 
 Options is cli.Cli { command as "COMMAND" }
 
 Files is cli.Cli {
-  chart as "CHART", deliveries as "DELIVERIES", terms as "--terms FILE"
+  chart as "CHART",
+  deliveries as "DELIVERIES",
+  terms as "--terms FILE",
+  from as "--from DATE",
+  to as "--to DATE"
 }
 
 data Outcome { output: Text, exit_code: u8 = 0 }
@@ -54,12 +64,15 @@ fn read_terms(named: cli.File?) -> List<Term> {
   terms.read(text) catch e { fail BadInput { message: "{file}: {e}" } }
 }
 
-fn read_deliveries(file: cli.File) -> List<Delivery> {
-  text = read_text(file)
-  deliveries.read(text) catch e {
+// Every row is checked, but only the period's are returned.
+fn read_deliveries(files: Files) -> List<Delivery> {
+  text = read_text(files.deliveries)
+  register = deliveries.read(text) catch e {
     if e is BadAnswer(answer) { fail answer }
-    fail BadInput { message: "{file}: {e}" }
+    fail BadInput { message: "{files.deliveries}: {e}" }
   }
+
+  files.period().select(register)
 }
 
 fn audit_outcome(prices: Chart) -> Outcome {
@@ -109,16 +122,12 @@ fn run(command: Command) -> Outcome {
   match command {
     :audit(chart) => audit_outcome(read_chart(chart))
     :repair(chart) => repair_outcome(read_chart(chart))
-    :pay(files) => pay_outcome(
-      read_chart(files.chart),
-      read_terms(files.terms),
-      read_deliveries(files.deliveries),
-    )
+    :pay(files) =>
+      pay_outcome(read_chart(files.chart), read_terms(files.terms), read_deliveries(files))
     :statements(files) => {
       prices = read_chart(files.chart)
       center_terms = read_terms(files.terms)
-      settled =
-        payroll.gather(payroll.price_lines(prices, center_terms, read_deliveries(files.deliveries)))
+      settled = payroll.gather(payroll.price_lines(prices, center_terms, read_deliveries(files)))
       Outcome { output: report.statements(settled, prices, center_terms) }
     }
   }

@@ -353,3 +353,81 @@ test "output that's lost is reported" with scenarios {
     expect process.wait_for_exit(1m) == 3
   })
 }
+
+const small_chart = "fat/snf,8.0,8.5\n3.0,30.00,31.00\n4.0,33.00,34.00\n"
+
+const three_weeks = """
+  date,farmer,litres,fat,clr
+  2026-12-31,RAVI,9,4.2,30
+  2027-01-01,Asha,10,4.2,30
+  2027-01-10,Ravi,5.25,3.5,30
+  2027-01-10,Meena,4,4.2,28
+  2027-01-11,Asha,8,4.2,30
+  2027-01-20,Ravi,6,3.5,30
+  2027-01-21,Meena,3,4.2,30
+  """
+
+test "a period of one day pays for that day alone" with scenarios {
+  stdout = """
+    Farmer        Litres  Old Rs  New Rs  Change
+    Asha Patil      7.00  226.09  226.80   +0.71
+    Ravi Jadhav    10.00  359.00  393.00  +34.00
+    Meena Shinde    4.50  147.15  145.80   -1.35
+    Ganesh More     7.50    0.00    0.00    0.00  no rate for 1 delivery
+    Total          29.00  732.24  765.60  +33.36
+
+    Repaired cells add Rs 29.80 to the new total, on 2 deliveries. Run audit to see them.
+
+    """
+  with_tool(() => {
+    expect run_command("pay chart.csv milk.csv --from 2027-01-02 --to 2027-01-02 --terms terms.csv")
+      == CommandResult { stdout }
+  })
+}
+
+test "a period gives the same answer as a register that's cut by hand" with scenarios {
+  command = each("pay", "statements")
+  (options, start, end) = each(
+    ("--from 2027-01-01", 1, 7),
+    ("--to 2027-01-10", 0, 4),
+    ("--from 2027-01-10 --to 2027-01-20", 2, 6),
+    ("--from 2027-01-02 --to 2027-01-09", 0, 0),
+    ("--from 0000-01-01 --to 9999-12-31", 0, 7),
+  )
+  with_tool(() => {
+    write_file("small.csv", small_chart)
+    write_file("whole.csv", three_weeks)
+    write_file("cut.csv", header + three_weeks.lines()[1..][start..end].join("\n"))
+    stdout = run_command("{command} small.csv cut.csv").stdout
+    expect run_command("{command} small.csv whole.csv {options}") == CommandResult { stdout }
+  })
+}
+
+test "a delivery outside the period is checked, but not priced" with scenarios {
+  with_tool(() => {
+    write_file("slip.csv", "{header}2026-12-31,A,5,41,28\n")
+    expect run_command("pay chart.csv slip.csv --from 2027-01-01")
+      == refusal("slip.csv: fat: must be a percentage from 0 to 15, on line 2")
+
+    write_file("huge.csv", "{header}2026-12-31,A,90000000000000000,4,28\n")
+    expect run_command("pay chart.csv huge.csv --from 2027-01-01").exit_code == 0
+    old_module.OldModule.estimate_solids.answer_next(:ok([97.0]))
+    expect run_command("pay chart.csv huge.csv --from 2027-01-01")
+      == refusal("huge.csv: line 2: fat and estimated SNF come to more than 100%")
+  })
+}
+
+test "a period that makes no sense is refused" with scenarios {
+  command = each("pay", "statements")
+  (options, problem) = each(
+    ("--from 2027-01-11 --to 2027-01-10", "--from is after --to"),
+    ("--from 2027-02-30", "--from must be a date, such as 2026-01-02"),
+    ("--to 10/1/2027", "--to must be a date, such as 2026-01-02"),
+    ("--from 2027-01-01 --from 2027-01-01", "--from was given twice"),
+    ("--to 2027-01-01 --to 2027-01-02", "--to was given twice"),
+  )
+  with_tool(() => {
+    expect run_command("{command} chart.csv milk.csv {options}")
+      == refusal("{problem} (see --help)")
+  })
+}
