@@ -1,5 +1,6 @@
 // Decides which names are one farmer's. Pasted text carries characters that can't be seen, and they
-// mustn't split a farmer into two who look alike. Terms' names follow the same rules.
+// mustn't split a farmer into two who look alike. Terms' names and dues' items follow the same
+// rules.
 import unicode
 
 pub type Name = Text where it.chars.any(c => is_visible(c)), "can't be blank"

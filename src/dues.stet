@@ -1,0 +1,32 @@
+// What farmers owe the center, such as feed bills and advances.
+import csv
+import time
+import ./names { Name }
+import ./records
+import ./units { Rupees }
+
+pub type Amount = Rupees where it > 0, "must be above 0"
+
+data Row { date: time.Date, farmer: Name, item: Name, amount: Amount }
+Row is csv.Csv
+
+// `line` is its place in the file, and `farmer_key` is the same as on the farmer's deliveries.
+pub data Due {
+  line: Size,
+  date: time.Date,
+  farmer: Text,
+  farmer_key: Text,
+  item: Text,
+  amount: Amount,
+}
+
+pub fn read(text: Str) -> List<Due> {
+  records.read<Row>(text).map(((line, row)) => Due {
+    line,
+    date: row.date,
+    farmer: names.tidied(row.farmer),
+    farmer_key: names.key(row.farmer),
+    item: names.tidied(row.item),
+    amount: row.amount,
+  })
+}

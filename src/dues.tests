@@ -1,0 +1,44 @@
+const header = "date,farmer,item,amount\n"
+
+test "dues are read as a spreadsheet saves them" {
+  text = "\u{feff},,\r\nAmount, Item,Bill,FARMER,Date\r\n90.5,\u{a0}Feed\u{200b},7, ASHA  Patil,2027-01-01\r\n"
+  [due] = read(text) else panic("there's one due")
+  expect "{due.date}|{due.farmer}|{due.item}|{due.amount}" == "2027-01-01|ASHA  Patil|Feed|90.50"
+  expect due.line == 3 and due.farmer_key == names.key("Asha Patil")
+}
+
+test "a repeated row is a second due" {
+  expect read(header + "2027-01-10,Ravi,Vet,60\n".repeat(2)).map(due => due.line) == [2, 3]
+}
+
+test "a bad due is refused, with its column and line" {
+  (row, column) = each(
+    ("2027-02-30,A,Feed,1", "date"),
+    (",A,Feed,1", "date"),
+    ("2027-01-01,\u{200b},Feed,1", "farmer"),
+    ("2027-01-01,A,,1", "item"),
+    ("2027-01-01,A,\u{a0}\u{200d},1", "item"),
+    ("2027-01-01,A,Feed,", "amount"),
+    ("2027-01-01,A,Feed,0", "amount"),
+    ("2027-01-01,A,Feed,-5", "amount"),
+    ("2027-01-01,A,Feed,1.005", "amount"),
+    ("2027-01-01,A,Feed,\"1,250\"", "amount"),
+    ("2027-01-01,A,Feed,92233720368547758.08", "amount"),
+  )
+  _ = read("{header}{row}") catch csv.RecordError(e) {
+    expect e.line == 2 and e.column == column
+    return
+  }
+
+  panic("the row was accepted")
+}
+
+test "a missing column is refused, even with no dues" {
+  expect read("date,farmer,amount\n") fails records.MissingColumn { name: "item" }
+  expect read("") fails records.MissingColumn { name: "date" }
+  expect read(header).is_empty()
+}
+
+test "ditto marks on two rows don't make a due vanish" {
+  expect read("{header}2027-01-01,A,\",5\n2027-01-01,B,\",5") fails records.JoinedRows { line: 2 }
+}
