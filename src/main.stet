@@ -3,21 +3,26 @@ import cli
 import io
 import system
 import time
+import ./account { Share }
 import ./audit
 import ./chart { Chart }
 import ./chart_file
 import ./deliveries { Delivery }
+import ./dues { Due }
 import ./old_module { BadAnswer }
-import ./payroll
+import ./payday
+import ./payroll { Payroll }
 import ./period { Period }
 import ./pricing { TooLarge }
 import ./repair
-import ./repair_cost
+import ./repair_cost { RepairCost }
 import ./report
 import ./terms { Term, have_own_names }
 import ./units { Rupees }
 
-// Audits a milk price chart, and compares each farmer's old and new payments.
+const usual_share: Share = 50
+
+// Audits a milk price chart, compares each farmer's old and new payments, and settles paydays.
 data Options { command: Command }
 
 type Command =
@@ -25,6 +30,7 @@ type Command =
   | repair(chart: cli.File)  // print the repaired chart as CSV
   | pay(Files)               // print both payments for each farmer
   | statements(Files)        // print each farmer's deliveries, and how they were priced
+  | payout(Files, Ledger)    // print what to pay each farmer, less the dues that are recovered
 
 data Files {
   chart: cli.File,
@@ -36,6 +42,11 @@ data Files {
 
 fn Files.period(self) -> Period { Period { from: @from, to: @to } }
 
+data Ledger {
+  dues: cli.File,
+  recover: Share = usual_share,  // the most to recover, as a percentage of what's earned
+}
+
 Options is cli.Cli { command as "COMMAND" }
 
 Files is cli.Cli {
@@ -45,6 +56,8 @@ Files is cli.Cli {
   from as "--from DATE",
   to as "--to DATE"
 }
+
+Ledger is cli.Cli { dues as "DUES", recover as "--recover PERCENT" }
 
 data Outcome { output: Text, exit_code: u8 = 0 }
 type BadInput { message: Text }
@@ -73,6 +86,11 @@ fn read_deliveries(files: Files) -> List<Delivery> {
   }
 
   files.period().select(register)
+}
+
+fn read_dues(file: cli.File) -> List<Due> {
+  text = read_text(file)
+  dues.read(text) catch e { fail BadInput { message: "{file}: {e}" } }
 }
 
 fn audit_outcome(prices: Chart) -> Outcome {
@@ -112,10 +130,36 @@ fn pay_outcome(prices: Chart, center_terms: [Term], take register: List<Delivery
   // A repair is never shown as a saving.
   claim if succeeds { paise >= 0 }
 
+  (priced, added) = payroll_with_cost(prices, center_terms, register)
+  Outcome { output: report.summary(priced) + report.repair_notice(added) }
+}
+
+fn payout_outcome(
+  prices: Chart,
+  center_terms: [Term],
+  take register: List<Delivery>,
+  given: [Due],
+  days: Period,
+  share: Share,
+) -> Outcome {
+  proved require have_own_names(center_terms)
+
+  (priced, added) = payroll_with_cost(prices, center_terms, register)
+  settled = payday.settle(priced.statements, given, days, share)
+  Outcome { output: report.payout(priced, settled) + report.repair_notice(added) }
+}
+
+fn payroll_with_cost(
+  prices: Chart,
+  center_terms: [Term],
+  take register: List<Delivery>,
+) -> (Payroll, RepairCost) {
+  proved require have_own_names(center_terms)
+
   lines = payroll.price_lines(prices, center_terms, register)
   added = repair_cost.of(prices, center_terms, register)
   _ = take register  // Free it before the statements make another copy of every delivery.
-  Outcome { output: report.summary(payroll.gather(lines)) + report.repair_notice(added) }
+  (payroll.gather(lines), added)
 }
 
 fn run(command: Command) -> Outcome {
@@ -130,6 +174,14 @@ fn run(command: Command) -> Outcome {
       settled = payroll.gather(payroll.price_lines(prices, center_terms, read_deliveries(files)))
       Outcome { output: report.statements(settled, prices, center_terms) }
     }
+    :payout(files, ledger) => payout_outcome(
+      read_chart(files.chart),
+      read_terms(files.terms),
+      read_deliveries(files),
+      read_dues(ledger.dues),
+      files.period(),
+      ledger.recover,
+    )
   }
 }
 

@@ -5,6 +5,7 @@ const sample_chart: [u8] = embed "../sample/chart.csv"
 const sample_deliveries: [u8] = embed "../sample/deliveries.csv"
 const sample_terms: [u8] = embed "../sample/terms.csv"
 const header = "date,farmer,litres,fat,clr\n"
+const dues_header = "date,farmer,item,amount\n"
 const terms_header = "name,kind,per_litre,measure,threshold\n"
 
 fn with_tool(scene: fn()) {
@@ -15,6 +16,9 @@ fn with_tool(scene: fn()) {
       ("chart.csv", sample_chart),
       ("milk.csv", sample_deliveries),
       ("terms.csv", sample_terms),
+      ("small.csv", small_chart),
+      ("whole.csv", three_weeks),
+      ("dues.csv", three_weeks_dues),
     ],
     scene,
   )
@@ -367,6 +371,16 @@ const three_weeks = """
   2027-01-21,Meena,3,4.2,30
   """
 
+const three_weeks_dues = """
+  date,farmer,item,amount
+  2027-01-03,asha,Advance,300
+  2026-12-20,Asha,Feed,100
+  2027-01-10,Ravi,"Feed, 2 bags",90.5
+  2027-01-10,Ravi, Vet ,20
+  2027-01-11,Ravi,Minerals,40
+  2027-01-15,Om,Feed,75
+  """
+
 test "a period of one day pays for that day alone" with scenarios {
   stdout = """
     Farmer        Litres  Old Rs  New Rs  Change
@@ -395,8 +409,6 @@ test "a period gives the same answer as a register that's cut by hand" with scen
     ("--from 0000-01-01 --to 9999-12-31", 0, 7),
   )
   with_tool(() => {
-    write_file("small.csv", small_chart)
-    write_file("whole.csv", three_weeks)
     write_file("cut.csv", header + three_weeks.lines()[1..][start..end].join("\n"))
     stdout = run_command("{command} small.csv cut.csv").stdout
     expect run_command("{command} small.csv whole.csv {options}") == CommandResult { stdout }
@@ -418,7 +430,11 @@ test "a delivery outside the period is checked, but not priced" with scenarios {
 }
 
 test "a period that makes no sense is refused" with scenarios {
-  command = each("pay", "statements")
+  command = each(
+    "pay chart.csv milk.csv",
+    "statements chart.csv milk.csv",
+    "payout chart.csv milk.csv dues.csv",
+  )
   (options, problem) = each(
     ("--from 2027-01-11 --to 2027-01-10", "--from is after --to"),
     ("--from 2027-02-30", "--from must be a date, such as 2026-01-02"),
@@ -427,7 +443,108 @@ test "a period that makes no sense is refused" with scenarios {
     ("--to 2027-01-01 --to 2027-01-02", "--to was given twice"),
   )
   with_tool(() => {
-    expect run_command("{command} chart.csv milk.csv {options}")
+    expect run_command("{command} {options}") == refusal("{problem} (see --help)")
+  })
+}
+
+test "a payout keeps half of the earnings for dues, and lists those who only owe" with scenarios {
+  rows = "2027-01-02,Ravi,Feed,50\n2027-01-03,asha,Advance,300\n2026-12-20,Asha,Feed,100\n"
+  stdout = """
+    Farmer  Earned    Owed  Recovered  To pay  Still owed
+    Asha    340.00  400.00     170.00  170.00      230.00
+    Ravi      0.00   50.00       0.00    0.00       50.00  no deliveries
+    Total   340.00  450.00     170.00  170.00      280.00
+
+    """
+  with_tool(() => {
+    write_file("one.csv", "{header}2027-01-01,Asha,10,4.2,30\n")
+    write_file("dues.csv", "{dues_header}{rows}")
+    expect run_command("payout small.csv one.csv dues.csv") == CommandResult { stdout }
+  })
+}
+
+test "a payout has pay's notes, shows up a mistyped name, and leaves out later dues"
+    with scenarios {
+  rows = """
+    2027-01-11,Om Pawar,Feed,75
+    2026-12-28,ASHA  PATIL,Feed,1250
+    2027-01-10,Ravi Jadhav,Vet,60
+    2027-01-10,Ravi Jadhav,Vet,60
+    2027-01-11,Meena Shinde,Advance,500
+    2027-01-02,Ganesh Mor,Feed,80
+    """
+  stdout = """
+    Farmer         Earned     Owed  Recovered   To pay  Still owed
+    Asha Patil     445.85  1250.00     222.92   222.93     1027.08
+    Ravi Jadhav    917.40   120.00     120.00   797.40        0.00
+    Meena Shinde   297.31     0.00       0.00   297.31        0.00
+    Ganesh More    228.80     0.00       0.00   228.80        0.00  no rate for 1 delivery
+    Ganesh Mor       0.00    80.00       0.00     0.00       80.00  no deliveries
+    Total         1889.36  1450.00     342.92  1546.44     1107.08
+
+    Repaired cells add Rs 181.31 to the new total, on 3 deliveries. Run audit to see them.
+
+    """
+  with_tool(() => {
+    write_file("dues.csv", "{dues_header}{rows}")
+    expect run_command("payout chart.csv milk.csv dues.csv --terms terms.csv --to 2027-01-10")
+      == CommandResult { stdout }
+  })
+}
+
+test "those who only owe are ordered and spelled by their first owed rows" with scenarios {
+  rows = """
+    2027-01-10,OM,Feed,1
+    2027-01-09,ravi,Feed,2
+    2027-01-08,Om,Feed,4
+    1999-01-01,om,Feed,8
+    """
+  stdout = """
+    Farmer  Earned   Owed  Recovered  To pay  Still owed
+    ravi      0.00   2.00       0.00    0.00        2.00  no deliveries
+    Om        0.00  12.00       0.00    0.00       12.00  no deliveries
+    Total     0.00  14.00       0.00    0.00       14.00
+
+    """
+  with_tool(() => {
+    write_file("dues.csv", "{dues_header}{rows}")
+    expect run_command("payout small.csv whole.csv dues.csv --from 2027-01-02 --to 2027-01-09")
+      == CommandResult { stdout }
+  })
+}
+
+// Each of these is followed by the name of a dues file.
+const dues_commands: List<Text> = ["payout small.csv whole.csv"]
+
+test "a bad due is refused, whatever its date" with scenarios {
+  with_tool(() => {
+    write_file("dues.csv", "{dues_header}2027-01-03,Asha,Advance,300\n2027-02-01,Ravi,Feed,0\n")
+    expect run_command("{each(dues_commands)} dues.csv --from 2027-01-01 --to 2027-01-10")
+      == refusal("dues.csv: amount: must be above 0, on line 3")
+  })
+}
+
+test "a bad or repeated share is refused" with scenarios {
+  (share, problem) = each(
+    ("101", "--recover: must be a whole number from 0 to 100"),
+    ("-1", "--recover: must be a whole number from 0 to 100"),
+    ("12.5", "--recover has to be an integer"),
+    ("50%", "--recover has to be an integer"),
+    ("0x10", "--recover has to be an integer"),
+    ("50 --recover 50", "--recover was given twice"),
+  )
+  with_tool(() => {
+    expect run_command("{each(dues_commands)} dues.csv --recover {share}")
       == refusal("{problem} (see --help)")
+  })
+}
+
+test "dues that are too large to add up are refused, but only once they're owed" with scenarios {
+  rows = "2027-01-01,Asha,Land,90000000000000000\n2027-01-02,Om,Land,90000000000000000"
+  command = each(dues_commands)
+  with_tool(() => {
+    write_file("huge.csv", "{dues_header}{rows}")
+    expect run_command("{command} huge.csv --to 2027-01-01").exit_code == 0
+    expect run_command("{command} huge.csv") == refusal("an amount is too large to count in paise")
   })
 }

@@ -34,6 +34,8 @@ pub type Statement { pub readonly lines: List<Line>, pub readonly totals: Totals
 // The farmer's name, as it was first written.
 pub fn Statement.farmer(self) -> Str { @lines[0].delivery.farmer }
 
+pub fn Statement.farmer_key(self) -> Str { @lines[0].delivery.farmer_key }
+
 fn Statement.add(edit self, line: Line) {
   @totals = @totals.plus(line)
   @lines.push(line)

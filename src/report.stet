@@ -1,6 +1,8 @@
 // Lays the payments out for people to read.
 import unicode
+import ./account { Balance }
 import ./chart { Chart }
+import ./payday { Payday }
 import ./payroll { Line, Payroll, Statement, Totals }
 import ./repair_cost { RepairCost }
 import ./terms { Term }
@@ -17,7 +19,23 @@ pub fn summary(payroll: Payroll) -> Text {
   unicode.format_table(rows, [:left, :right, :right, :right, :right])
 }
 
-// Follows the summary. It's empty if no delivery was paid from a repaired cell.
+// One row for each farmer who has deliveries or owes something.
+pub fn payout(payroll: Payroll, settled: Payday) -> Text {
+  var rows: List<List<Text>> = [["Farmer", "Earned", "Owed", "Recovered", "To pay", "Still owed"]]
+  for at, each in settled.accounts {
+    note: List<Text> = match payroll.statements.get(at) {
+      some(statement) => unpriced_note(statement)
+      none => ["no deliveries"]
+    }
+
+    rows.push(payout_row(each.farmer, each.balance) + note)
+  }
+
+  rows.push(payout_row("Total", settled.totals))
+  unicode.format_table(rows, [:left, :right, :right, :right, :right, :right])
+}
+
+// Follows the summary or the payout. It's empty if no delivery was paid from a repaired cell.
 pub fn repair_notice(cost: RepairCost) -> Text {
   if cost.deliveries == 0 { return "" }
   count = cost.deliveries.with_noun("delivery", "deliveries")
@@ -41,6 +59,11 @@ fn summary_row(name: Str, totals: Totals) -> List<Text> {
     "{totals.new_amount}",
     signed(totals.new_amount - totals.old_amount),
   ]
+}
+
+fn payout_row(name: Str, balance: Balance) -> List<Text> {
+  Balance { earned, owed, recovered } = balance
+  [name, "{earned}", "{owed}", "{recovered}", "{balance.to_pay()}", "{balance.still_owed()}"]
 }
 
 fn unpriced_note(statement: Statement) -> List<Text> {
