@@ -22,6 +22,16 @@ pub fn Balance.still_owed(self) -> Rupees { @owed - @recovered }
 // There's a recovery for each owed due, even if it's of nothing, in the order that they were made.
 pub data Account { farmer: Text, farmer_key: Text, recoveries: List<Recovery>, balance: Balance }
 
+// The dues that weren't cleared, each with what's left of it.
+pub fn Account.unpaid(self) -> List<Due> {
+  var unpaid = List<Due>()
+  for recovery in @recoveries {
+    if recovery.left() > 0 { unpaid.push(Due { ..recovery.due, amount: recovery.left() }) }
+  }
+
+  unpaid
+}
+
 pub fn Farmer.settle(self, share: Share) -> Account {
   limit = @earned.mul_div(share, 100, :down) else never
   var recoveries = List<Recovery>(), owed: Rupees = 0, recovered: Rupees = 0

@@ -42,3 +42,61 @@ test "a missing column is refused, even with no dues" {
 test "ditto marks on two rows don't make a due vanish" {
   expect read("{header}2027-01-01,A,\",5\n2027-01-01,B,\",5") fails records.JoinedRows { line: 2 }
 }
+
+test "a cell is quoted only where CSV needs it" {
+  rows =
+    "2027-01-01,\"A\",=Feed,1\n2027-01-01,\"A, B\",\"6\"\" pipe\",0.5\n0001-01-01,A,\"x\ny\",1200"
+  expect write(read("{header}{rows}")).lines() == [
+    "date,farmer,item,amount",
+    "2027-01-01,A,=Feed,1.00",
+    `2027-01-01,"A, B","6"" pipe",0.50`,
+    `0001-01-01,A,"x`,
+    `y",1200.00`,
+  ]
+}
+
+fn reads_back(dues: [Due]) -> Bool {
+  read(write(dues)).map(due => Due { ..due, line: 0 }) == dues.map(due => Due { ..due, line: 0 })
+}
+
+test "an item on two lines reads back, though it looks like two rows without its extra column" {
+  dues = read("date,farmer,item,amount,bill\n2027-01-01,A,\"Feed, bran\nsalt, oil, rope\",5,17")
+  expect write(dues) == "{header}2027-01-01,A,\"Feed, bran\nsalt, oil, rope\n\",5.00\n"
+  expect reads_back(dues)
+}
+
+test "any mix of awkward characters reads back" {
+  pieces = ["", "x", ",,,", "\"", "\n", "\r\n", "\r", "\t", "\u{feff}", "\u{200d}", "\x1b"]
+  var spellings = List<Text>()
+  for first in pieces {
+    for second in pieces {
+      spellings.push("{first}A{second}")
+      for third in pieces { spellings.push("A{first}{second}{third}B") }
+    }
+  }
+
+  for odd in spellings {
+    for other in ["A", "A,,,B", "A\nB"] {
+      expect reads_back([due_for(odd, other), due_for(other, odd)])
+    }
+  }
+}
+
+fn due_for(farmer: Str, item: Str) -> Due {
+  Due {
+    line: 0,
+    date: time.Date { year: 2027, month: 1, day: 1 },
+    farmer: names.tidied(farmer),
+    farmer_key: names.key(farmer),
+    item: names.tidied(item),
+    amount: 1,
+  }
+}
+
+test "any dues read back" (rows: List<Row>) {
+  expect reads_back(rows.map(row => Due {
+    ..due_for(row.farmer, row.item),
+    date: row.date,
+    amount: row.amount,
+  }))
+}

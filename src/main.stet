@@ -31,6 +31,7 @@ type Command =
   | pay(Files)               // print both payments for each farmer
   | statements(Files)        // print each farmer's deliveries, and how they were priced
   | payout(Files, Ledger)    // print what to pay each farmer, less the dues that are recovered
+  | carry(Files, Ledger)     // print the dues that are left for the next payday, as CSV
 
 data Files {
   chart: cli.File,
@@ -86,6 +87,12 @@ fn read_deliveries(files: Files) -> List<Delivery> {
   }
 
   files.period().select(register)
+}
+
+fn read_payroll(prices: Chart, center_terms: [Term], files: Files) -> Payroll {
+  proved require have_own_names(center_terms)
+
+  payroll.gather(payroll.price_lines(prices, center_terms, read_deliveries(files)))
 }
 
 fn read_dues(file: cli.File) -> List<Due> {
@@ -171,7 +178,7 @@ fn run(command: Command) -> Outcome {
     :statements(files) => {
       prices = read_chart(files.chart)
       center_terms = read_terms(files.terms)
-      settled = payroll.gather(payroll.price_lines(prices, center_terms, read_deliveries(files)))
+      settled = read_payroll(prices, center_terms, files)
       Outcome { output: report.statements(settled, prices, center_terms) }
     }
     :payout(files, ledger) => payout_outcome(
@@ -182,6 +189,12 @@ fn run(command: Command) -> Outcome {
       files.period(),
       ledger.recover,
     )
+    :carry(files, ledger) => {
+      priced = read_payroll(read_chart(files.chart), read_terms(files.terms), files)
+      settled =
+        payday.settle(priced.statements, read_dues(ledger.dues), files.period(), ledger.recover)
+      Outcome { output: dues.write(settled.carried) }
+    }
   }
 }
 

@@ -434,6 +434,7 @@ test "a period that makes no sense is refused" with scenarios {
     "pay chart.csv milk.csv",
     "statements chart.csv milk.csv",
     "payout chart.csv milk.csv dues.csv",
+    "carry chart.csv milk.csv dues.csv",
   )
   (options, problem) = each(
     ("--from 2027-01-11 --to 2027-01-10", "--from is after --to"),
@@ -513,8 +514,46 @@ test "those who only owe are ordered and spelled by their first owed rows" with 
   })
 }
 
+test "what's carried from one payday is recovered on the next" with scenarios {
+  carried = """
+    date,farmer,item,amount
+    2027-01-03,asha,Advance,230.00
+    2027-01-10,Ravi,"Feed, 2 bags",9.13
+    2027-01-10,Ravi,Vet,20.00
+    2027-01-11,Ravi,Minerals,40.00
+    2027-01-15,Om,Feed,75.00
+
+    """
+  stdout = """
+    Farmer  Earned    Owed  Recovered  To pay  Still owed
+    Asha    272.00  230.00     217.60   54.40       12.40
+    Ravi    186.00   69.13      69.13  116.87        0.00
+    Om        0.00   75.00       0.00    0.00       75.00  no deliveries
+    Total   458.00  374.13     286.73  171.27       87.40
+
+    """
+  with_tool(() => {
+    expect run_command("carry small.csv whole.csv dues.csv --from 2027-01-01 --to 2027-01-10")
+      == CommandResult { stdout: carried }
+    write_file("next.csv", carried)
+    options = "--from 2027-01-11 --to 2027-01-20 --recover 80"
+    expect run_command("payout small.csv whole.csv next.csv {options}") == CommandResult { stdout }
+  })
+}
+
+test "carry uses the terms and the share, and keeps its heading when all is cleared"
+    with scenarios {
+  command = "carry chart.csv milk.csv dues.csv --recover 100"
+  with_tool(() => {
+    write_file("dues.csv", "{dues_header}2027-01-01,Asha Patil,Feed,449.90")
+    expect run_command("{command} --terms terms.csv")
+      == CommandResult { stdout: "{dues_header}2027-01-01,Asha Patil,Feed,4.05\n" }
+    expect run_command(command) == CommandResult { stdout: dues_header }
+  })
+}
+
 // Each of these is followed by the name of a dues file.
-const dues_commands: List<Text> = ["payout small.csv whole.csv"]
+const dues_commands: List<Text> = ["payout small.csv whole.csv", "carry small.csv whole.csv"]
 
 test "a bad due is refused, whatever its date" with scenarios {
   with_tool(() => {

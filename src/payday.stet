@@ -6,13 +6,16 @@ import ./period { Period }
 import ./pricing { TooLarge }
 
 // There's an account for each statement, in the same order, and then for those who only owe.
-pub data Payday { accounts: List<Account>, totals: Balance }
+// `carried` is the next payday's dues.
+pub data Payday { accounts: List<Account>, totals: Balance, carried: List<Due> }
 
 pub fn settle(statements: [Statement], given: [Due], days: Period, share: Share) -> Payday {
   owed = given.filter(due => not days.ends_before(due.date))
+  later = given.filter(due => days.ends_before(due.date))
   accounts = farmers(statements, owed).map(farmer => farmer.settle(share))
   totals = total(accounts)
-  Payday { accounts, totals }
+  carried = carry(accounts, later)
+  Payday { accounts, totals, carried }
 }
 
 fn farmers(statements: [Statement], owed: [Due]) -> List<Farmer> {
@@ -43,4 +46,12 @@ fn total(accounts: [Account]) -> Balance {
   }
 
   sum
+}
+
+// What's left of the accounts' dues, and the later ones whole, back in the file's order.
+fn carry(accounts: [Account], later: [Due]) -> List<Due> {
+  var carried = copy later
+  for each in accounts { carried.append(each.unpaid()) }
+  carried.sort_by_int(due => due.line)
+  carried
 }
