@@ -26,12 +26,12 @@ const usual_share: Share = 50
 data Options { command: Command }
 
 type Command =
-  | audit(chart: cli.File)   // list the gaps and reversals, with their smallest repairs
+  | audit(chart: cli.File)  // list the gaps and reversals, with their smallest repairs
   | repair(chart: cli.File)  // print the repaired chart as CSV
-  | pay(Files)               // print both payments for each farmer
-  | statements(Files)        // print each farmer's deliveries, and how they were priced
-  | payout(Files, Ledger)    // print what to pay each farmer, less the dues that are recovered
-  | carry(Files, Ledger)     // print the dues that are left for the next payday, as CSV
+  | pay(Files)  // print both payments for each farmer
+  | statements(Files, OptionalLedger)  // print each farmer's deliveries, and how they were priced
+  | payout(Files, Ledger)  // print what to pay each farmer, less the dues that are recovered
+  | carry(Files, Ledger)  // print the dues that are left for the next payday, as CSV
 
 data Files {
   chart: cli.File,
@@ -48,6 +48,11 @@ data Ledger {
   recover: Share = usual_share,  // the most to recover, as a percentage of what's earned
 }
 
+data OptionalLedger {
+  dues: cli.File?,  // a CSV file of what farmers owe
+  recover: Share?,  // the most to recover, as a percentage of what's earned (50 by default)
+} where recover is none or dues is not none, "--recover needs --dues"
+
 Options is cli.Cli { command as "COMMAND" }
 
 Files is cli.Cli {
@@ -59,6 +64,7 @@ Files is cli.Cli {
 }
 
 Ledger is cli.Cli { dues as "DUES", recover as "--recover PERCENT" }
+OptionalLedger is cli.Cli { dues as "--dues FILE", recover as "--recover PERCENT" }
 
 data Outcome { output: Text, exit_code: u8 = 0 }
 type BadInput { message: Text }
@@ -175,11 +181,15 @@ fn run(command: Command) -> Outcome {
     :repair(chart) => repair_outcome(read_chart(chart))
     :pay(files) =>
       pay_outcome(read_chart(files.chart), read_terms(files.terms), read_deliveries(files))
-    :statements(files) => {
+    :statements(files, ledger) => {
       prices = read_chart(files.chart)
       center_terms = read_terms(files.terms)
-      settled = read_payroll(prices, center_terms, files)
-      Outcome { output: report.statements(settled, prices, center_terms) }
+      priced = read_payroll(prices, center_terms, files)
+      share = ledger.recover else usual_share
+      settled = ledger.dues.map(
+        file => payday.settle(priced.statements, read_dues(file), files.period(), share)
+      )
+      Outcome { output: report.statements(priced, prices, center_terms, settled) }
     }
     :payout(files, ledger) => payout_outcome(
       read_chart(files.chart),

@@ -552,8 +552,68 @@ test "carry uses the terms and the share, and keeps its heading when all is clea
   })
 }
 
+test "with dues, a statement ends with what was recovered and what's left" with scenarios {
+  stdout = """
+    Asha
+    Date        Litres  Fat    SNF  Chart  Plus  Less   Rate  New Rs  Old Rs  Notes
+    2027-01-01   10.00  4.2  8.742  34.00  0.00  0.00  34.00  340.00  340.00
+    Total        10.00                                        340.00  340.00
+    Recovered Rs 100.00 for Feed of 2026-12-20, leaving Rs 0.00.
+    Recovered Rs 70.00 for Advance of 2027-01-03, leaving Rs 230.00.
+    To pay Rs 170.00. Still owed Rs 230.00.
+
+    Ravi
+    Date        Litres  Fat    SNF  Chart  Plus  Less   Rate  New Rs  Old Rs  Notes
+    2027-01-10    5.25  3.5  8.595  31.00  0.00  0.00  31.00  162.75  162.75
+    Total         5.25                                        162.75  162.75
+    Recovered Rs 81.37 for Feed, 2 bags of 2027-01-10, leaving Rs 9.13.
+    Recovered Rs 0.00 for Vet of 2027-01-10, leaving Rs 20.00.
+    To pay Rs 81.38. Still owed Rs 29.13.
+
+    Meena
+    Date        Litres  Fat    SNF  Chart  Plus  Less   Rate  New Rs  Old Rs  Notes
+    2027-01-10    4.00  4.2  8.242  33.00  0.00  0.00  33.00  132.00  132.00
+    Total         4.00                                        132.00  132.00
+    To pay Rs 132.00. Still owed Rs 0.00.
+
+    """
+  options = "--dues dues.csv --from 2027-01-01 --to 2027-01-10"
+  with_tool(() => {
+    expect run_command("statements small.csv whole.csv {options}") == CommandResult { stdout }
+  })
+}
+
+test "a farmer who only owes has no page" with scenarios {
+  with_tool(() => {
+    expect not run_command("statements small.csv whole.csv --dues dues.csv").stdout.contains("Om")
+    expect run_command("statements small.csv whole.csv --dues dues.csv --from 2028-01-01")
+      == CommandResult { stdout: "No deliveries.\n" }
+  })
+}
+
+test "an item can't control the terminal or add a line to a statement" with scenarios {
+  with_tool(() => {
+    write_file("odd.csv", "{dues_header}2027-01-01,Asha,\"A\x1b[2J\nB\",500\n")
+    expect run_command("statements small.csv whole.csv --dues odd.csv --recover 10").stdout
+      .contains("Rs 61.20 for A\u{fffd}[2J\u{fffd}B of 2027-01-01, leaving Rs 438.80.\n")
+  })
+}
+
+test "a statement's share needs exactly one file of dues" with scenarios {
+  with_tool(() => {
+    expect run_command("statements small.csv whole.csv --recover 50")
+      == refusal("--recover needs --dues (see --help)")
+    expect run_command("statements small.csv whole.csv --dues dues.csv --dues dues.csv")
+      == refusal("--dues was given twice (see --help)")
+  })
+}
+
 // Each of these is followed by the name of a dues file.
-const dues_commands: List<Text> = ["payout small.csv whole.csv", "carry small.csv whole.csv"]
+const dues_commands: List<Text> = [
+  "payout small.csv whole.csv",
+  "carry small.csv whole.csv",
+  "statements small.csv whole.csv --dues",
+]
 
 test "a bad due is refused, whatever its date" with scenarios {
   with_tool(() => {

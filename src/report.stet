@@ -1,6 +1,6 @@
 // Lays the payments out for people to read.
 import unicode
-import ./account { Balance }
+import ./account { Account, Balance }
 import ./chart { Chart }
 import ./payday { Payday }
 import ./payroll { Line, Payroll, Statement, Totals }
@@ -76,9 +76,28 @@ fn signed(amount: Rupees) -> Text {
 }
 
 // A page for each farmer, with every delivery. `prices` is the chart before its repair.
-pub fn statements(payroll: Payroll, prices: Chart, terms: [Term]) -> Text {
+pub fn statements(payroll: Payroll, prices: Chart, terms: [Term], settled: Payday?) -> Text {
   if payroll.statements.is_empty() { return "No deliveries.\n" }
-  payroll.statements.map(statement => page(statement, prices, terms)).join("\n")
+  pages = List.filled_by(payroll.statements.size, at => {
+    ending = if settled is some(day) { dues_lines(day.accounts[at]) } else { "" }
+    page(payroll.statements[at], prices, terms) + ending
+  })
+
+  pages.join("\n")
+}
+
+fn dues_lines(settled: Account) -> Text {
+  var rows = List<List<Text>>()
+  for recovery in settled.recoveries {
+    what = "{recovery.due.item} of {recovery.due.date}"
+    rows.push(["Recovered Rs {recovery.amount} for {what}, leaving Rs {recovery.left()}."])
+  }
+
+  balance = settled.balance
+  rows.push(["To pay Rs {balance.to_pay()}. Still owed Rs {balance.still_owed()}."])
+
+  // A table makes any control characters in an item harmless.
+  unicode.format_table(rows, [])
 }
 
 fn page(statement: Statement, prices: Chart, terms: [Term]) -> Text {
