@@ -115,6 +115,12 @@ def pay_row(name, rows):
     return [name, show(litres), show(old), show(new), sign + show(abs(new - old))]
 
 
+def repair_notice(rows, unrepaired):
+    cost = show(total(rows, 8) - total(unrepaired, 8))
+    count = sum("repaired cell" in row[10] for row in rows)
+    return f"Repaired cells add Rs {cost} to the new total, on {count:,} deliveries. Run audit to see them.\n"
+
+
 def run(*arguments, exit_code=0):
     result = subprocess.run([os.environ["PROGRAM"], *arguments], capture_output=True, text=True)
     assert result.returncode == exit_code, result.stderr
@@ -183,10 +189,7 @@ all_rows = [row for rows in due.values() for row in rows]
 payments.append(pay_row("Total", all_rows))
 table, notice = run("pay", "chart.csv", "milk.csv", "--terms", "terms.csv").split("\n\n")
 assert [line.split(maxsplit=5) for line in table.splitlines()[1:]] == payments
-
-cost = show(total(all_rows, 8) - total(unrepaired_rows, 8))
-count = sum("repaired cell" in row[10] for row in all_rows)
-assert notice == f"Repaired cells add Rs {cost} to the new total, on {count:,} deliveries. Run audit to see them.\n"
+assert notice == repair_notice(all_rows, unrepaired_rows)
 
 # A center that saves the repair passes the audit, and pays each farmer the same new amount.
 write("saved.csv", run("repair", "chart.csv"))
@@ -199,3 +202,80 @@ for line in run("statements", "chart.csv", "milk.csv").splitlines():
     if line.startswith("2026-"):
         new, old = line.split()[8:10]
         assert paise(new) >= paise(old), line
+
+
+def dues_text(dues):
+    rows = [f"{day},{farmer},{item},{show(amount)}\n" for day, farmer, item, amount in dues]
+    return "date,farmer,item,amount\n" + "".join(rows)
+
+
+def check_payday(dues, first, last, share):
+    """Checks the three commands, and returns each farmer's five figures and the carried dues."""
+    owed = [at for at, (day, *_) in enumerate(dues) if day <= last]
+    names = {farmer: farmer for farmer in due}
+    for at in owed:
+        names.setdefault(dues[at][1].upper(), dues[at][1])
+
+    left, figures, table, endings = [amount for *_, amount in dues], {}, [], []
+    for farmer, name in names.items():
+        rows = [row for row in due.get(farmer, []) if first <= row[0] <= last]
+        own = sorted((dues[at][0], at) for at in owed if dues[at][1].upper() == farmer)
+        earned, owes = total(rows, 8), sum(left[at] for _, at in own)
+        recovered = min(owes, earned * share // 100)
+        figures[farmer] = [earned, owes, recovered, earned - recovered, owes - recovered]
+
+        ending, older = [], 0
+        for day, at in own:
+            _, _, item, amount = dues[at]
+            left[at] = min(max(older + amount - recovered, 0), amount)
+            older += amount
+            ending.append(f"Recovered Rs {show(amount - left[at])} for {item} of {day}, leaving Rs {show(left[at])}.")
+        if rows:
+            endings.append(ending + [f"To pay Rs {show(earned - recovered)}. Still owed Rs {show(owes - recovered)}."])
+
+        unpriced = sum(row[4] == "-" for row in rows)
+        note = [f"no rate for {unpriced} {'delivery' if unpriced == 1 else 'deliveries'}"] if unpriced else []
+        table.append([name, *map(show, figures[farmer])] + (note if rows else ["no deliveries"]))
+    table.append(["Total"] + [show(sum(column)) for column in zip(*figures.values())])
+
+    write("dues.csv", dues_text(dues))
+    given = ["chart.csv", "milk.csv", "--terms", "terms.csv", "--from", first, "--to", last, "--recover", str(share)]
+    printed, notice = run("payout", *given, "dues.csv").split("\n\n")
+    assert [line.split(maxsplit=6) for line in printed.splitlines()[1:]] == table
+
+    paid, unrepaired = ([row for row in rows if first <= row[0] <= last] for rows in (all_rows, unrepaired_rows))
+    assert notice == repair_notice(paid, unrepaired)
+
+    pages = run("statements", *given, "--dues", "dues.csv").split("\n\n")
+    assert [page.split("\nTotal ")[1].splitlines()[1:] for page in pages] == endings
+
+    carried = [(*row[:3], amount) for row, amount in zip(dues, left) if amount > 0]
+    assert run("carry", *given, "dues.csv") == dues_text(carried)
+    return figures, carried
+
+
+# The ledger is in no order, and has ties, dues outside the year and farmers with no deliveries.
+ledger = [
+    (
+        str(date(2025, 12, 1) + timedelta(10 * rng.randrange(45))),
+        f"{rng.choice('Ff')}{rng.randrange(FARMERS + 10)}",
+        f"Bill {number}",
+        rng.randint(1, 10 ** rng.randint(1, 7)),
+    )
+    for number in range(5000)
+]
+carried, paydays = ledger, []
+for payday in [
+    ("2026-01-01", "2026-01-10", 50),
+    ("2026-01-11", "2026-01-11", 100),
+    ("2026-01-12", "2026-01-20", 0),
+    ("2026-01-21", "2026-12-31", 33),
+]:
+    figures, carried = check_payday(carried, *payday)
+    paydays.append(figures)
+
+# Over the year, each farmer earns what one long period would pay, and no due is lost or taken twice.
+for farmer, rows in due.items():
+    earned, _, recovered, _, _ = map(sum, zip(*(figures[farmer] for figures in paydays)))
+    before, after = (sum(row[3] for row in dues if row[1].upper() == farmer) for dues in (ledger, carried))
+    assert earned == total(rows, 8) and before == recovered + after, farmer
