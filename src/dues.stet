@@ -20,6 +20,12 @@ pub data Due {
   amount: Amount,
 }
 
+pub spec fn paise_in(dues: [Due]) -> Int { dues.sum(due => due.amount.units) }
+
+pub spec fn dues_of(farmer_key: Text, dues: [Due]) -> [Due] {
+  dues.filter(due => due.farmer_key == farmer_key)
+}
+
 pub fn read(text: Str) -> List<Due> {
   records.read<Row>(text).map(((line, row)) => Due {
     line,
