@@ -1,6 +1,9 @@
 // The days that one payday covers.
 import time
+import ./chart { Chart }
 import ./deliveries { Delivery }
+import ./pricing
+import ./terms { Term }
 
 // Both ends are included, and a missing one leaves that side open.
 pub data Period { from: time.Date? = none, to: time.Date? = none }
@@ -8,8 +11,48 @@ pub data Period { from: time.Date? = none, to: time.Date? = none }
 fn Period.starts_after(self, date: time.Date) -> Bool { @from is some(first) and date < first }
 pub fn Period.ends_before(self, date: time.Date) -> Bool { @to is some(last) and last < date }
 
+// Claims use this and not the two tests above, so that one slip can't change both sides.
+spec fn Period.covers(self, date: time.Date) -> Bool {
+  (@from else date) <= date <= (@to else date)
+}
+
 // The period's deliveries, in the register's order.
 pub fn Period.select(self, take register: List<Delivery>) -> List<Delivery> {
+  claim result == (old register).filter(delivery => @covers(delivery.date))
+
   register.retain(delivery => not @starts_after(delivery.date) and not @ends_before(delivery.date))
   register
+}
+
+spec fn paise_earned(prices: Chart, terms: [Term], farmer_key: Text, register: [Delivery]) -> Int {
+  register.sum(each => if each.farmer_key == farmer_key {
+    pricing.paise_due(prices, terms, each.milk)
+  } else {
+    0
+  })
+}
+
+// Periods that meet end to end earn a farmer exactly what the whole span does.
+pub proof fn periods_add_up(
+  prices: Chart,
+  terms: [Term],
+  farmer_key: Text,
+  register: List<Delivery>,
+  first: Period,
+  second: Period,
+) {
+  require first.to is some(end)
+    and second.from is some(start)
+    and end.plus_days(1) == start
+    and first.covers(end)
+    and second.covers(start)
+
+  claim paise_earned(prices, terms, farmer_key, first.select(register))
+      + paise_earned(prices, terms, farmer_key, second.select(register))
+    == paise_earned(
+      prices,
+      terms,
+      farmer_key,
+      Period { from: first.from, to: second.to }.select(register),
+    )
 }
