@@ -38,6 +38,9 @@ pub fn Account.unpaid(self) -> List<Due> {
   }
 
   claim every due in result { @recoveries.any(recovery => recovery.leaves(due)) }
+  claim every recovery in @recoveries {
+    recovery.amount == recovery.due.amount or result.any(due => recovery.leaves(due))
+  }
 
   var unpaid = List<Due>()
   for at, recovery in @recoveries {

@@ -20,7 +20,11 @@ pub data Due {
   amount: Amount,
 }
 
-pub spec fn paise_in(dues: [Due]) -> Int { dues.sum(due => due.amount.units) }
+pub spec fn paise_in(dues: [Due]) -> Int {
+  claim result >= 0
+
+  dues.sum(due => due.amount.units)
+}
 
 pub spec fn dues_of(farmer_key: Text, dues: [Due]) -> [Due] {
   dues.filter(due => due.farmer_key == farmer_key)

@@ -1,6 +1,8 @@
 // Settles a period's payroll against the file of dues.
+part payday_spec
+
 import ./account { Account, Balance, Farmer, Share }
-import ./dues { Due }
+import ./dues { Due, dues_of, paise_in }
 import ./payroll { Statement }
 import ./period { Period }
 import ./pricing { TooLarge }
@@ -10,22 +12,113 @@ import ./pricing { TooLarge }
 pub data Payday { accounts: List<Account>, totals: Balance, carried: List<Due> }
 
 pub fn settle(statements: [Statement], given: [Due], days: Period, share: Share) -> Payday {
+  proved require have_own_farmers(statements)
+
+  // Earned is the statement's new amount. Anyone else who's listed has earned nothing, but owes.
+  claim if succeeds {
+    result.accounts.size >= statements.size and every at, each in result.accounts {
+      if statements.get(at) is some(statement) {
+        each.farmer == statement.farmer()
+          and each.farmer_key == statement.farmer_key()
+          and each.balance.earned == statement.totals.new_amount
+      } else {
+        each.balance.earned == 0 and each.recoveries.size > 0
+      }
+    }
+  }
+
+  // I have one account, with all that I owe, and nothing that's another farmer's or isn't yet owed.
+  claim if succeeds { have_own_keys(result.accounts) }
+  claim if succeeds {
+    every due in owed_in(days, given) {
+      result.accounts.any(each => each.farmer_key == due.farmer_key)
+    }
+  }
+
+  claim if succeeds {
+    every each in result.accounts {
+      each.settles(dues_of(each.farmer_key, owed_in(days, given)), share)
+    }
+  }
+
+  // No paisa is lost or taken twice, for the center or for any farmer.
+  claim if succeeds { come_to(result.accounts, result.totals) }
+  claim if succeeds {
+    paise_in(given) == result.totals.recovered.units + paise_in(result.carried)
+  }
+
+  claim if succeeds {
+    every each in result.accounts {
+      paise_in(dues_of(each.farmer_key, given))
+        == each.balance.recovered.units + paise_in(dues_of(each.farmer_key, result.carried))
+    }
+  }
+
+  // A due that isn't yet owed is carried whole, and the file keeps its order.
+  claim if succeeds { are_in_file_order(result.carried) }
+  claim if succeeds {
+    every due in given {
+      if days.to is some(last) and due.date > last { result.carried.has(due) }
+    }
+  }
+
+  // A payday is only refused if one of the center's totals is too large to hold.
+  claim if fails {
+    paise_in(owed_in(days, given)) > Int.max_value() or paise_earned(statements) > Int.max_value()
+  }
+
   owed = given.filter(due => not days.ends_before(due.date))
   later = given.filter(due => days.ends_before(due.date))
-  accounts = farmers(statements, owed).map(farmer => farmer.settle(share))
+  prove owed == owed_in(days, given)
+  listed = farmers(statements, owed)
+  prove every farmer in listed { paise_in(farmer.dues) <= paise_in(owed) }
+  accounts = settle_each(listed, share)
+  prove accounts.sum(each => each.balance.owed.units) == listed.sum(farmer => paise_in(farmer.dues))
+  prove accounts.sum(each => each.balance.earned.units) == listed.sum(farmer => farmer.earned.units)
   totals = total(accounts)
   carried = carry(accounts, later)
+  prove every each in accounts {
+    paise_in(dues_of(each.farmer_key, given))
+      == paise_in(dues_of(each.farmer_key, owed)) + paise_in(dues_of(each.farmer_key, later))
+  } by {
+    is_owed_or_later(each.farmer_key, given, days)
+  }
+
   Payday { accounts, totals, carried }
 }
 
 fn farmers(statements: [Statement], owed: [Due]) -> List<Farmer> {
+  proved require have_own_farmers(statements)
+  claim follow(result, statements)
+  claim every at, farmer in result {
+    every earlier in result[..at] { earlier.key != farmer.key }
+  }
+
+  claim every due in owed { result.any(farmer => farmer.key == due.farmer_key) }
+  claim every farmer in result { farmer.dues == dues_of(farmer.key, owed) }
+  claim result.sum(farmer => paise_in(farmer.dues)) == paise_in(owed)
+  claim result.sum(farmer => farmer.earned.units) == paise_earned(statements)
+
   var by_key = Map<Text, Farmer>()
-  for statement in statements {
+  for at, statement in statements {
+    invariant by_key.size == at and follow(by_key.values(), statements[..at])
+    invariant every known, farmer in by_key { farmer.key == known and farmer.dues.size == 0 }
+    invariant by_key.values().sum(farmer => farmer.earned.units) == paise_earned(statements[..at])
+
     key = statement.farmer_key()
     by_key[key] = Farmer { name: statement.farmer(), key, earned: statement.totals.new_amount }
   }
 
-  for due in owed {
+  for at, due in owed {
+    invariant follow(by_key.values(), statements)
+    invariant every earlier in owed[..at] { by_key.has(earlier.farmer_key) }
+    invariant every known, farmer in by_key {
+      farmer.key == known and farmer.dues == dues_of(known, owed[..at])
+    }
+
+    invariant by_key.values().sum(farmer => paise_in(farmer.dues)) == paise_in(owed[..at])
+    invariant by_key.values().sum(farmer => farmer.earned.units) == paise_earned(statements)
+
     key = due.farmer_key
     if edit by_key.get(key) is some(farmer) {
       farmer.dues.push(due)
@@ -37,9 +130,29 @@ fn farmers(statements: [Statement], owed: [Due]) -> List<Farmer> {
   by_key.values()
 }
 
+fn settle_each(listed: [Farmer], share: Share) -> List<Account> {
+  claim if succeeds {
+    result.size == listed.size and every at, farmer in listed { result[at] == farmer.settle(share) }
+  }
+
+  claim if fails {
+    listed.any(farmer => paise_in(farmer.dues) > Int.max_value())
+  }
+
+  listed.map(farmer => farmer.settle(share))
+}
+
 fn total(accounts: [Account]) -> Balance {
+  claim if succeeds { come_to(accounts, result) }
+  claim if fails {
+    accounts.sum(each => each.balance.earned.units) > Int.max_value()
+      or accounts.sum(each => each.balance.owed.units) > Int.max_value()
+  }
+
   var sum = Balance {}
-  for each in accounts {
+  for at, each in accounts {
+    invariant come_to(accounts[..at], sum)
+
     earned = sum.earned.checked_add(each.balance.earned) else fail TooLarge {}
     owed = sum.owed.checked_add(each.balance.owed) else fail TooLarge {}
     sum = Balance { earned, owed, recovered: sum.recovered + each.balance.recovered }
@@ -50,8 +163,39 @@ fn total(accounts: [Account]) -> Balance {
 
 // What's left of the accounts' dues, and the later ones whole, back in the file's order.
 fn carry(accounts: [Account], later: [Due]) -> List<Due> {
+  proved require have_own_keys(accounts)
+  proved require every each in accounts {
+    each.adds_up()
+      and every recovery in each.recoveries { recovery.due.farmer_key == each.farmer_key }
+  }
+
+  claim paise_in(result) + accounts.sum(each => each.balance.recovered.units)
+    == paise_in(later) + accounts.sum(each => each.balance.owed.units)
+  claim every each in accounts {
+    paise_in(dues_of(each.farmer_key, result))
+      == paise_in(dues_of(each.farmer_key, later)) + each.balance.still_owed().units
+  }
+
+  claim every due in later { result.has(due) }
+  claim are_in_file_order(result)
+
   var carried = copy later
-  for each in accounts { carried.append(each.unpaid()) }
+  for at, each in accounts {
+    invariant paise_in(carried) + accounts[..at].sum(done => done.balance.recovered.units)
+      == paise_in(later) + accounts[..at].sum(done => done.balance.owed.units)
+    invariant every place, other in accounts {
+      paise_in(dues_of(other.farmer_key, carried))
+        == paise_in(dues_of(other.farmer_key, later))
+          + (if place < at { other.balance.still_owed().units } else { 0 })
+    }
+
+    invariant later.is_prefix_of(carried)
+
+    unpaid = each.unpaid()
+    prove every due in unpaid { due.farmer_key == each.farmer_key }
+    carried.append(unpaid)
+  }
+
   carried.sort_by_int(due => due.line)
   carried
 }
