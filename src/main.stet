@@ -156,6 +156,18 @@ fn payout_outcome(
   share: Share,
 ) -> Outcome {
   proved require have_own_names(center_terms)
+  spec count = repair_cost.deliveries_raised(prices, old register)
+  spec paise = repair_cost.paise_added(prices, center_terms, old register)
+
+  // As with `pay`, nothing is paid from a repaired cell without a word.
+  claim if succeeds {
+    cost = Rupees.units(paise)
+    counted = count.with_noun("delivery", "deliveries")
+    notice = "Repaired cells add Rs {cost} to the new total, on {counted}. Run audit to see them."
+    paise >= 0 and any report.payout(_, _) returned table {
+      result.output == if count == 0 { table } else { "{table}\n{notice}\n" }
+    }
+  }
 
   (priced, added) = payroll_with_cost(prices, center_terms, register)
   settled = payday.settle(priced.statements, given, days, share)

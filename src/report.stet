@@ -62,6 +62,15 @@ fn summary_row(name: Str, totals: Totals) -> List<Text> {
 }
 
 fn payout_row(name: Str, balance: Balance) -> List<Text> {
+  // Earned is Recovered plus To pay, and Owed is Recovered plus Still owed.
+  claim result.size == 6
+    and result[0] == name
+    and shows(result[1], balance.earned)
+    and shows(result[2], balance.owed)
+    and shows(result[3], balance.recovered)
+    and shows(result[4], balance.earned - balance.recovered)
+    and shows(result[5], balance.owed - balance.recovered)
+
   Balance { earned, owed, recovered } = balance
   [name, "{earned}", "{owed}", "{recovered}", "{balance.to_pay()}", "{balance.still_owed()}"]
 }
