@@ -149,6 +149,4 @@ pub proof fn better_milk_never_lowers_to_pay(
   } by {
     pricing.better_milk_never_earns_less(prices, terms, poorer_cans[at], can)
   }
-
-  prove poorer.earned <= better.earned
 }

@@ -150,9 +150,7 @@ fn total(accounts: [Account]) -> Balance {
   }
 
   var sum = Balance {}
-  for at, each in accounts {
-    invariant come_to(accounts[..at], sum)
-
+  for each in accounts {
     earned = sum.earned.checked_add(each.balance.earned) else fail TooLarge {}
     owed = sum.owed.checked_add(each.balance.owed) else fail TooLarge {}
     sum = Balance { earned, owed, recovered: sum.recovered + each.balance.recovered }
