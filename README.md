@@ -2,7 +2,8 @@
 
 Audits a milk collection center's price chart, which pays by fat and solids-not-fat (SNF). It finds
 the cells where better milk earns less, proposes the smallest upward repairs, and prints each
-farmer's old and new payments.
+farmer's old and new payments. It also settles a payday, less what farmers owe for feed and
+advances.
 
 The center's older Python module, old/milk_rates.py, still estimates SNF from the lactometer, and
 works out the old payment with its truncated floats. The new payment uses the repaired chart, exact
@@ -44,8 +45,57 @@ cells for all better milk.
 It exits with 1 if an audit finds a cell to raise, 2 for bad input, and 3 if output was lost or the
 Python module's answer can't be used. If that module raises an exception, it exits with 101.
 
+## Paydays
+Every command that reads deliveries takes `--from DATE` and `--to DATE`, each optional and
+inclusive. Deliveries outside the period are still checked, but aren't paid.
+
+`payout` recovers what each farmer owes, oldest first, up to half of the period's New Rs, rounded
+down to the paisa. `--recover PERCENT` sets another share, from 0 to 100. A due is owed unless it's
+dated after `--to`. `carry` prints the dues for the next payday, so give it the same files and
+options. The sample has only two days, so here each is a payday.
+
+    $ milk="sample/chart.csv sample/deliveries.csv --terms sample/terms.csv"
+    $ tmp/main payout $milk sample/dues.csv --from 2027-01-01 --to 2027-01-01
+    Farmer         Earned    Owed  Recovered   To pay  Still owed
+    Asha Patil     219.05  400.00     109.52   109.53      290.48
+    Ravi Jadhav    524.40    0.00       0.00   524.40        0.00
+    Meena Shinde   151.51    0.00       0.00   151.51        0.00
+    Ganesh More    228.80    0.00       0.00   228.80        0.00
+    Om Pawar         0.00   75.00       0.00     0.00       75.00  no deliveries
+    Total         1123.76  475.00     109.52  1014.24      365.48
+
+    Repaired cells add Rs 151.51 to the new total, on 1 delivery. Run audit to see them.
+
+    $ tmp/main carry $milk sample/dues.csv --from 2027-01-01 --to 2027-01-01 > tmp/dues-2.csv
+    $ cat tmp/dues-2.csv
+    date,farmer,item,amount
+    2026-12-28,Asha Patil,Advance,290.48
+    2027-01-02,Ravi Jadhav,Vet,60.00
+    2026-12-30,Om Pawar,Feed,75.00
+
+**Never send `carry`'s output to the file that it's reading.** The shell empties that file before
+the program starts, and the dues are lost. Use a new name for each payday, and keep the old files.
+
+Add any new bills to the carried file, and settle the second payday from it.
+
+    $ tmp/main payout $milk tmp/dues-2.csv --from 2027-01-02 --to 2027-01-02
+    Farmer        Earned    Owed  Recovered  To pay  Still owed
+    Asha Patil    226.80  290.48     113.40  113.40      177.08
+    Ravi Jadhav   393.00   60.00      60.00  333.00        0.00
+    Meena Shinde  145.80    0.00       0.00  145.80        0.00
+    Ganesh More     0.00    0.00       0.00    0.00        0.00  no rate for 1 delivery
+    Om Pawar        0.00   75.00       0.00    0.00       75.00  no deliveries
+    Total         765.60  425.48     173.40  592.20      252.08
+
+    Repaired cells add Rs 29.80 to the new total, on 2 deliveries. Run audit to see them.
+
+    $ tmp/main carry $milk tmp/dues-2.csv --from 2027-01-02 --to 2027-01-02 > tmp/dues-3.csv
+
+Check each row that says "no deliveries", since its name may be mistyped. `statements --dues FILE`
+ends each farmer's page with what was recovered for each due, and takes `--recover` too.
+
 ## The files
-All three are CSV, and sample/ has one of each.
+All four are CSV, and sample/ has one of each.
 - **The chart** has the lower edges of the SNF bands across the top, those of the fat bands down the
   side, and rupees per litre in the cells. A band runs up to the next edge, and the last has no top.
 - **Deliveries** have a `date`, `farmer`, `litres`, `fat` and `clr`, which is the corrected
@@ -57,20 +107,27 @@ All three are CSV, and sample/ has one of each.
   the threshold up, and a deduction below it. With both cells empty, it always applies. A term is
   refused if its name is blank or the same as an earlier one's. As with farmers' names, case, extra
   spaces and invisible characters don't count.
+- **Dues** have a `date`, a `farmer`, an `item` that isn't blank, and an `amount` in rupees that's
+  above zero. Farmers' names match as they do in deliveries.
 
 A delivery earns its litres times its cell's rate plus incentives less deductions, to the nearest
 paisa, with a half going to the farmer. It never earns less than zero, and milk with no rate earns
 nothing.
 
 ## Limits
-- A repeated row is a second delivery, so a day that's pasted twice is paid twice.
+- A repeated row is a second delivery, so a day that's pasted twice is paid twice. Likewise, a due
+  that's pasted twice is owed twice.
+- Litres, rates, terms' amounts and dues have no limits, since sizes differ between centers. So a
+  lost decimal point in one of them isn't refused.
+- The program keeps no record of past paydays. Periods that overlap pay for the same milk twice, and
+  settling a period again from its own carried file recovers a second share.
 - Farmers are known by name alone, even if another column tells them apart. Two with one name need a
   member number in the name, as in `Ram 12` and `Ram 31`.
 - The chart's corner is only a label, and fat always runs down the side. A chart with fat across the
   top is misread, whatever its corner says.
 
 ## What's proved
-These hold for every chart, set of terms and list of deliveries, in a run that finishes.
+These hold for every chart, set of terms and list of deliveries or dues, in a run that finishes.
 
 **The chart**
 - In a repaired chart, more fat or more solids never lowers the rate, and no cell is below its old
@@ -112,9 +169,26 @@ These hold for every chart, set of terms and list of deliveries, in a run that f
   too large to hold. That nothing between those steps refuses a good register is only tested.
 
 **The cost of a repair**
-- `pay` follows its table with the line about repaired cells exactly when a delivery is in one. The
-  line has the number of those deliveries, and their cost, exact to the paisa and never negative.
+- `pay` and `payout` follow their tables with the line about repaired cells exactly when a delivery
+  is in one. The line has the number of those deliveries, and their cost, exact to the paisa and
+  never negative.
 - Working out that cost only fails if a new price or the new total is itself too large to hold.
+
+**A payday**
+- A period has just the deliveries from its first day to its last, in their order. Two periods that
+  meet end to end earn a farmer exactly what the whole span does.
+- Each farmer who has a statement or owes something is settled once, against all of that farmer's
+  owed dues and no others. Earned is the statement's New Rs, or nothing without one. Deciding which
+  names are one farmer's is only tested.
+- Recovered is what's owed or the share of Earned, rounded down, whichever is less. Nothing is taken
+  for a due until the older ones are cleared, with ties in the file's order.
+- With the same dues and share, more or better milk never lowers To pay.
+- For each of those farmers and the center, Earned is Recovered plus To pay, and the dues given
+  equal Recovered plus those that are carried. A payout row's cells hold exactly its five figures.
+- Carried dues are in the file's order, and those after `--to` are whole. That the others keep their
+  own dates, spellings and items is only tested, and so is printing them.
+- Settling the statements against the dues only fails if the center's Earned or Owed is too large to
+  hold.
 
 ## What's checked on every run
 - The Python module gives one answer for each delivery, and none is negative or not a number.
@@ -127,11 +201,15 @@ These hold for every chart, set of terms and list of deliveries, in a run that f
 - Reading the rows of the deliveries and the terms, and so that no row is lost on the way in. From a
   row on, it's proved that a delivery keeps its litres and fat, and that a threshold is the row's
   number on the row's measure. A term's kind and amount are only tested.
-- Refusing a row that stray quotes have joined to the next, in all three files.
+- Reading the dues, and that what `carry` prints reads back as the same dues. That's tried on
+  generated dues, and on names and items with commas, quotes and line breaks.
+- The lines that end a statement with dues, and refusing bad options.
+- Refusing a row that stray quotes have joined to the next, in all four files.
 - The order of the farmers, and the code in main that opens the files, passes each step's result to
   the next, prints and exits.
 - Putting the rows together under their headings, and their other cells: the date, fat, SNF, change
   and notes. Error messages are only tested too.
 
 test/full_year.py runs 146,000 deliveries through the built program. It compares each row of the
-audit, the repair, the statements and the payments, and the repair's cost, with a separate model.
+audit, the repair, the statements and the payments, and the repair's cost, with a separate model. It
+does the same for four paydays in a row, which start from 5,000 dues.

@@ -25,6 +25,10 @@ expect_text out '2 reversals and 2 gaps'
 expect_exit 0 "$PROGRAM" pay "$sample/chart.csv" "$sample/deliveries.csv" --terms "$sample/terms.csv"
 expect_text out '1699.99  1889.36'
 
+expect_exit 0 "$PROGRAM" carry "$sample/chart.csv" "$sample/deliveries.csv" "$sample/dues.csv" \
+  --terms "$sample/terms.csv" --to 2027-01-01
+expect_text out '2026-12-28,Asha Patil,Advance,290.48'
+
 expect_exit 2 "$PROGRAM" audit missing
 expect_text err 'no such file or folder'
 
