@@ -1,9 +1,11 @@
 # Notes
 
 ## Open questions about the spec
-- **Should `carry` replace control characters, as the tables do?** Its names are to be "tidied as
-  printed names are", and a table shows a tab or a line break as U+FFFD. That would turn a carried
-  name into another farmer's, so `carry` keeps such characters, in items too.
+- **Is it right that a farmer who earns just over `--spare` repays only the excess?** The ticket
+  has those who earn more repay "within the share". But with `--spare 200`, taking the whole share
+  would pay Rs 200.00 for earning Rs 200, and Rs 105.00 for earning Rs 210, which breaks rule 17. So
+  the second farmer repays Rs 10 and is paid Rs 200. At a share of 50, this only affects those who
+  earn less than twice the amount.
 
 ## Rules that must always hold
 1. Better milk never earns less: in a repaired chart, more fat or more solids never lowers the rate,
@@ -27,8 +29,11 @@
     pay, and the dues given equal Recovered plus what `carry` prints.
 15. What `carry` prints always reads back as dues.
 16. I never lose more than the share, or more than I owe, or anything for another farmer's dues.
-17. Better milk never lowers my To pay.
+17. Better milk never lowers my To pay, even if it takes me past the amount of `--spare`.
 18. Periods that meet end to end earn me exactly what the whole span does.
+19. If I earned no more than the amount of `--spare`, I'm paid all of it, and my dues are carried
+    whole. If I earned more, I'm paid at least that amount, and otherwise repay as usual.
+20. `carry` keeps control characters in names and items, so that a due stays with its farmer.
 
 ## Other rules
 - SNF is estimated by Richmond's formula, `CLR / 4 + 0.21 × fat + 0.36`, from a lactometer reading
@@ -54,6 +59,9 @@
   period is checked but not priced, so its amount can't be too large.
 - `payout`, `carry` and `statements --dues` all refuse a payday whose total Owed is too large to
   count. Dues after `--to` aren't added up.
+- `--spare 0` changes no figure, but notes as `spared` a farmer who owes something and whose
+  deliveries earned nothing. The note goes by Earned, so it appears with `--recover 0` too, and not
+  for a farmer above the amount who repays less because of it.
 - Farmers are listed in the order of their first rows in the period, and deliveries in the file's
   order.
 - Terms with different names add up, so two incentives for fat both apply to milk that reaches both
