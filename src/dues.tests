@@ -55,6 +55,12 @@ test "a cell is quoted only where CSV needs it" {
   ]
 }
 
+test "control characters are kept, so that a due stays with its farmer" {
+  text = "{header}2027-01-01,Asha\tPatil,\"Feed\x1b\nbran\",5.00\n"
+  expect write(read(text)) == text
+  expect read(text)[0].farmer_key == names.key("Asha Patil")
+}
+
 fn reads_back(dues: [Due]) -> Bool {
   read(write(dues)).map(due => Due { ..due, line: 0 }) == dues.map(due => Due { ..due, line: 0 })
 }
