@@ -9,6 +9,20 @@ import ./units { Milk, Rupees }
 // The percentage of a farmer's earnings that the center may keep.
 pub type Share = Int where 0 <= it <= 100, "must be a whole number from 0 to 100"
 
+pub type Spare = Rupees where it >= 0, "can't be negative"
+
+// How much the center may recover on a payday. Dues are never taken from the first `spare` rupees
+// that a farmer earns.
+pub data Policy { share: Share, spare: Spare? = none }
+
+// The most that may be recovered. Taking the whole share from a farmer who's just above the spared
+// amount would pay less for better milk.
+fn Policy.limit(self, earned: Rupees) -> Rupees {
+  whole_share = earned.mul_div(@share, 100, :down) else never
+  spare = @spare else return whole_share
+  if earned <= spare { 0 } else { min(whole_share, earned - spare) }
+}
+
 // `dues` are those that are owed on this payday.
 pub data Farmer { name: Text, key: Text, earned: Rupees, dues: List<Due> = [] } where earned >= 0
 
@@ -69,32 +83,35 @@ spec fn are_oldest_first(recoveries: [Recovery]) -> Bool {
   }
 }
 
-// It has just these dues, and recovers them up to the share, rounded down to the paisa.
-pub spec fn Account.settles(self, owed: [Due], share: Share) -> Bool {
+// It has just these dues, and recovers them up to the share, rounded down to the paisa, from what's
+// earned above any spared amount.
+pub spec fn Account.settles(self, owed: [Due], policy: Policy) -> Bool {
+  share = @balance.earned.units * policy.share / 100
+  excess = max(@balance.earned.units - (policy.spare?.units else 0), 0)
   is_permutation(@recoveries.map(recovery => recovery.due), owed)
     and @balance.owed.units == paise_in(owed)
-    and @balance.recovered.units == min(paise_in(owed), @balance.earned.units * share / 100)
+    and @balance.recovered.units == min(paise_in(owed), min(share, excess))
     and @adds_up()
     and are_oldest_first(@recoveries)
 }
 
-pub fn Farmer.settle(self, share: Share) -> Account {
+pub fn Farmer.settle(self, policy: Policy) -> Account {
   claim if succeeds {
     result.farmer == @name
       and result.farmer_key == @key
       and result.balance.earned == @earned
-      and result.settles(@dues, share)
+      and result.settles(@dues, policy)
   }
 
   // I never lose more than the share, or more than I owe.
   claim if succeeds {
     lost = @earned.units - result.balance.to_pay().units
-    100 * lost <= share * @earned.units and lost <= paise_in(@dues)
+    100 * lost <= policy.share * @earned.units and lost <= paise_in(@dues)
   }
 
   claim if fails { paise_in(@dues) > Int.max_value() }
 
-  limit = @earned.mul_div(share, 100, :down) else never
+  limit = policy.limit(@earned)
   var recoveries = List<Recovery>(), owed: Rupees = 0, recovered: Rupees = 0
   queue = @dues.sorted_by(due => (due.date, due.line))
   for at, due in queue {
@@ -120,11 +137,11 @@ spec fn paise_earned(prices: Chart, terms: [Term], cans: [Milk]) -> Int {
   cans.sum(milk => pricing.paise_due(repair.repaired(prices), terms, milk))
 }
 
-// With the same dues and share, a farmer whose every can is as large and as good is paid no less.
+// With the same dues and policy, a farmer whose every can is as large and as good is paid no less.
 pub proof fn better_milk_never_lowers_to_pay(
   prices: Chart,
   terms: [Term],
-  share: Share,
+  policy: Policy,
   poorer: Farmer,
   poorer_cans: [Milk],
   better: Farmer,
@@ -139,8 +156,8 @@ pub proof fn better_milk_never_lowers_to_pay(
       and poorer_cans[at].litres <= can.litres
   }
 
-  claim if poorer.settle(share) returns less {
-    less.balance.to_pay() <= better.settle(share).balance.to_pay()
+  claim if poorer.settle(policy) returns less {
+    less.balance.to_pay() <= better.settle(policy).balance.to_pay()
   }
 
   mended = repair.repaired(prices)

@@ -1,6 +1,6 @@
-fn account_for(earned: Rupees, rows: Str, share: Share = 50) -> Account {
+fn account_for(earned: Rupees, rows: Str, share: Share = 50, spare: Spare? = none) -> Account {
   owed = dues.read("date,farmer,item,amount\n{rows}")
-  Farmer { name: "A", key: "a", earned, dues: owed }.settle(share)
+  Farmer { name: "A", key: "a", earned, dues: owed }.settle(Policy { share, spare })
 }
 
 test "the share is rounded down to the paisa" {
@@ -37,4 +37,41 @@ test "the largest amounts are exact, and a total beyond them is refused" {
   expect account_for(most, row, 99).balance.recovered == 91311383164862280.48
   expect account_for(most, row, 100).balance.still_owed() == 0
   expect account_for(most, "{row}2027-01-01,A,Salt,0.01") fails TooLarge {}
+}
+
+const feed_bill = "2026-12-20,A,Feed,400"
+
+test "nothing is recovered from a farmer who earns the spared amount or less" {
+  earned: Rupees = each(0, 0.01, 170, 199.99, 200)
+  settled = account_for(earned, feed_bill, each(0, 50, 100), 200)
+  expect settled.balance == Balance { earned, owed: 400 }
+  expect settled.unpaid() == dues.read("date,farmer,item,amount\n{feed_bill}")
+}
+
+test "a farmer who earns a little more repays only the excess" {
+  expect account_for(200.01, feed_bill, spare: 200).balance.recovered == 0.01
+  expect account_for(210, feed_bill, spare: 200).balance.recovered == 10
+  expect account_for(399.98, feed_bill, spare: 200).balance.recovered == 199.98
+  expect account_for(500, feed_bill, 100, 200).balance.recovered == 300
+}
+
+test "a farmer who's left with the spared amount anyway repays as usual" {
+  expect account_for(400.02, feed_bill, spare: 200).balance.recovered == 200.01
+  expect account_for(210, feed_bill, 1, 200).balance.recovered == 2.10
+  expect account_for(210, "2027-01-01,A,Salt,6", spare: 200).balance.recovered == 6
+}
+
+test "one more paisa earned never lowers To pay, on either side of the spared amount" {
+  share: Share = each(0, 1, 33, 50, 99, 100)
+  paid = List.filled_by(
+    100,
+    paise => account_for(Rupees.units(paise), feed_bill, share, 0.30).balance.to_pay(),
+  )
+  expect paid.is_sorted()
+}
+
+test "the largest amount can be spared" {
+  most = Rupees.units(Int.max_value())
+  expect account_for(each(0, most), feed_bill, 100, most).balance.recovered == 0
+  expect account_for(most, feed_bill, 100, most - 0.01).balance.recovered == 0.01
 }

@@ -3,7 +3,7 @@ import cli
 import io
 import system
 import time
-import ./account { Share }
+import ./account { Policy, Share }
 import ./audit
 import ./chart { Chart }
 import ./chart_file
@@ -48,10 +48,14 @@ data Ledger {
   recover: Share = usual_share,  // the most to recover, as a percentage of what's earned
 }
 
+fn Ledger.policy(self) -> Policy { Policy { share: @recover } }
+
 data OptionalLedger {
   dues: cli.File?,  // a CSV file of what farmers owe
   recover: Share?,  // the most to recover, as a percentage of what's earned (50 by default)
 } where recover is none or dues is not none, "--recover needs --dues"
+
+fn OptionalLedger.policy(self) -> Policy { Policy { share: @recover else usual_share } }
 
 Options is cli.Cli { command as "COMMAND" }
 
@@ -153,7 +157,7 @@ fn payout_outcome(
   take register: List<Delivery>,
   given: [Due],
   days: Period,
-  share: Share,
+  policy: Policy,
 ) -> Outcome {
   proved require have_own_names(center_terms)
   spec count = repair_cost.deliveries_raised(prices, old register)
@@ -170,7 +174,7 @@ fn payout_outcome(
   }
 
   (priced, added) = payroll_with_cost(prices, center_terms, register)
-  settled = payday.settle(priced.statements, given, days, share)
+  settled = payday.settle(priced.statements, given, days, policy)
   Outcome { output: report.payout(priced, settled) + report.repair_notice(added) }
 }
 
@@ -197,9 +201,8 @@ fn run(command: Command) -> Outcome {
       prices = read_chart(files.chart)
       center_terms = read_terms(files.terms)
       priced = read_payroll(prices, center_terms, files)
-      share = ledger.recover else usual_share
       settled = ledger.dues.map(
-        file => payday.settle(priced.statements, read_dues(file), files.period(), share)
+        file => payday.settle(priced.statements, read_dues(file), files.period(), ledger.policy())
       )
       Outcome { output: report.statements(priced, prices, center_terms, settled) }
     }
@@ -209,12 +212,12 @@ fn run(command: Command) -> Outcome {
       read_deliveries(files),
       read_dues(ledger.dues),
       files.period(),
-      ledger.recover,
+      ledger.policy(),
     )
     :carry(files, ledger) => {
       priced = read_payroll(read_chart(files.chart), read_terms(files.terms), files)
       settled =
-        payday.settle(priced.statements, read_dues(ledger.dues), files.period(), ledger.recover)
+        payday.settle(priced.statements, read_dues(ledger.dues), files.period(), ledger.policy())
       Outcome { output: dues.write(settled.carried) }
     }
   }

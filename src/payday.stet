@@ -1,7 +1,7 @@
 // Settles a period's payroll against the file of dues.
 part payday_spec
 
-import ./account { Account, Balance, Farmer, Share }
+import ./account { Account, Balance, Farmer, Policy }
 import ./dues { Due, dues_of, paise_in }
 import ./payroll { Statement }
 import ./period { Period }
@@ -11,7 +11,7 @@ import ./pricing { TooLarge }
 // `carried` is the next payday's dues.
 pub data Payday { accounts: List<Account>, totals: Balance, carried: List<Due> }
 
-pub fn settle(statements: [Statement], given: [Due], days: Period, share: Share) -> Payday {
+pub fn settle(statements: [Statement], given: [Due], days: Period, policy: Policy) -> Payday {
   proved require have_own_farmers(statements)
 
   // Earned is the statement's new amount. Anyone else who's listed has earned nothing, but owes.
@@ -37,7 +37,7 @@ pub fn settle(statements: [Statement], given: [Due], days: Period, share: Share)
 
   claim if succeeds {
     every each in result.accounts {
-      each.settles(dues_of(each.farmer_key, owed_in(days, given)), share)
+      each.settles(dues_of(each.farmer_key, owed_in(days, given)), policy)
     }
   }
 
@@ -72,7 +72,7 @@ pub fn settle(statements: [Statement], given: [Due], days: Period, share: Share)
   prove owed == owed_in(days, given)
   listed = farmers(statements, owed)
   prove every farmer in listed { paise_in(farmer.dues) <= paise_in(owed) }
-  accounts = settle_each(listed, share)
+  accounts = settle_each(listed, policy)
   prove accounts.sum(each => each.balance.owed.units) == listed.sum(farmer => paise_in(farmer.dues))
   prove accounts.sum(each => each.balance.earned.units) == listed.sum(farmer => farmer.earned.units)
   totals = total(accounts)
@@ -130,16 +130,17 @@ fn farmers(statements: [Statement], owed: [Due]) -> List<Farmer> {
   by_key.values()
 }
 
-fn settle_each(listed: [Farmer], share: Share) -> List<Account> {
+fn settle_each(listed: [Farmer], policy: Policy) -> List<Account> {
   claim if succeeds {
-    result.size == listed.size and every at, farmer in listed { result[at] == farmer.settle(share) }
+    result.size == listed.size
+      and every at, farmer in listed { result[at] == farmer.settle(policy) }
   }
 
   claim if fails {
     listed.any(farmer => paise_in(farmer.dues) > Int.max_value())
   }
 
-  listed.map(farmer => farmer.settle(share))
+  listed.map(farmer => farmer.settle(policy))
 }
 
 fn total(accounts: [Account]) -> Balance {
