@@ -15,12 +15,14 @@ pub type Spare = Rupees where it >= 0, "can't be negative"
 // that a farmer earns.
 pub data Policy { share: Share, spare: Spare? = none }
 
+pub fn Policy.spares(self, earned: Rupees) -> Bool { @spare is some(spare) and earned <= spare }
+
 // The most that may be recovered. Taking the whole share from a farmer who's just above the spared
 // amount would pay less for better milk.
 fn Policy.limit(self, earned: Rupees) -> Rupees {
   whole_share = earned.mul_div(@share, 100, :down) else never
   spare = @spare else return whole_share
-  if earned <= spare { 0 } else { min(whole_share, earned - spare) }
+  if @spares(earned) { 0 } else { min(whole_share, earned - spare) }
 }
 
 // `dues` are those that are owed on this payday.

@@ -3,7 +3,7 @@ import cli
 import io
 import system
 import time
-import ./account { Policy, Share }
+import ./account { Policy, Share, Spare }
 import ./audit
 import ./chart { Chart }
 import ./chart_file
@@ -46,16 +46,22 @@ fn Files.period(self) -> Period { Period { from: @from, to: @to } }
 data Ledger {
   dues: cli.File,
   recover: Share = usual_share,  // the most to recover, as a percentage of what's earned
+  spare: Spare?,                 // recover nothing from the first RUPEES that a farmer earns
 }
 
-fn Ledger.policy(self) -> Policy { Policy { share: @recover } }
+fn Ledger.policy(self) -> Policy { Policy { share: @recover, spare: @spare } }
 
 data OptionalLedger {
   dues: cli.File?,  // a CSV file of what farmers owe
   recover: Share?,  // the most to recover, as a percentage of what's earned (50 by default)
-} where recover is none or dues is not none, "--recover needs --dues"
+  spare: Spare?,    // recover nothing from the first RUPEES that a farmer earns
+}
+  where recover is none or dues is not none, "--recover needs --dues",
+    spare is none or dues is not none, "--spare needs --dues"
 
-fn OptionalLedger.policy(self) -> Policy { Policy { share: @recover else usual_share } }
+fn OptionalLedger.policy(self) -> Policy {
+  Policy { share: @recover else usual_share, spare: @spare }
+}
 
 Options is cli.Cli { command as "COMMAND" }
 
@@ -67,8 +73,13 @@ Files is cli.Cli {
   to as "--to DATE"
 }
 
-Ledger is cli.Cli { dues as "DUES", recover as "--recover PERCENT" }
-OptionalLedger is cli.Cli { dues as "--dues FILE", recover as "--recover PERCENT" }
+Ledger is cli.Cli {
+  dues as "DUES", recover as "--recover PERCENT", spare as "--spare RUPEES"
+}
+
+OptionalLedger is cli.Cli {
+  dues as "--dues FILE", recover as "--recover PERCENT", spare as "--spare RUPEES"
+}
 
 data Outcome { output: Text, exit_code: u8 = 0 }
 type BadInput { message: Text }
@@ -168,14 +179,14 @@ fn payout_outcome(
     cost = Rupees.units(paise)
     counted = count.with_noun("delivery", "deliveries")
     notice = "Repaired cells add Rs {cost} to the new total, on {counted}. Run audit to see them."
-    paise >= 0 and any report.payout(_, _) returned table {
+    paise >= 0 and any report.payout(_, _, _) returned table {
       result.output == if count == 0 { table } else { "{table}\n{notice}\n" }
     }
   }
 
   (priced, added) = payroll_with_cost(prices, center_terms, register)
   settled = payday.settle(priced.statements, given, days, policy)
-  Outcome { output: report.payout(priced, settled) + report.repair_notice(added) }
+  Outcome { output: report.payout(priced, settled, policy) + report.repair_notice(added) }
 }
 
 fn payroll_with_cost(

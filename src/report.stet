@@ -1,6 +1,6 @@
 // Lays the payments out for people to read.
 import unicode
-import ./account { Account, Balance }
+import ./account { Account, Balance, Policy }
 import ./chart { Chart }
 import ./payday { Payday }
 import ./payroll { Line, Payroll, Statement, Totals }
@@ -20,11 +20,11 @@ pub fn summary(payroll: Payroll) -> Text {
 }
 
 // One row for each farmer who has deliveries or owes something.
-pub fn payout(payroll: Payroll, settled: Payday) -> Text {
+pub fn payout(payroll: Payroll, settled: Payday, policy: Policy) -> Text {
   var rows: List<List<Text>> = [["Farmer", "Earned", "Owed", "Recovered", "To pay", "Still owed"]]
   for at, each in settled.accounts {
     note: List<Text> = match payroll.statements.get(at) {
-      some(statement) => unpriced_note(statement)
+      some(statement) => payout_note(statement, each.balance, policy)
       none => ["no deliveries"]
     }
 
@@ -73,6 +73,13 @@ fn payout_row(name: Str, balance: Balance) -> List<Text> {
 
   Balance { earned, owed, recovered } = balance
   [name, "{earned}", "{owed}", "{recovered}", "{balance.to_pay()}", "{balance.still_owed()}"]
+}
+
+// A row's notes share one cell, and a row with none has no such cell.
+fn payout_note(statement: Statement, balance: Balance, policy: Policy) -> List<Text> {
+  var found = unpriced_note(statement)
+  if balance.owed > 0 and policy.spares(balance.earned) { found.push("spared") }
+  if found.is_empty() { [] } else { [found.join(", ")] }
 }
 
 fn unpriced_note(statement: Statement) -> List<Text> {
