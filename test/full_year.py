@@ -209,7 +209,7 @@ def dues_text(dues):
     return "date,farmer,item,amount\n" + "".join(rows)
 
 
-def check_payday(dues, first, last, share):
+def check_payday(dues, first, last, share, spare=None):
     """Checks the three commands, and returns each farmer's five figures and the carried dues."""
     owed = [at for at, (day, *_) in enumerate(dues) if day <= last]
     names = {farmer: farmer for farmer in due}
@@ -221,7 +221,12 @@ def check_payday(dues, first, last, share):
         rows = [row for row in due.get(farmer, []) if first <= row[0] <= last]
         own = sorted((dues[at][0], at) for at in owed if dues[at][1].upper() == farmer)
         earned, owes = total(rows, 8), sum(left[at] for _, at in own)
-        recovered = min(owes, earned * share // 100)
+        is_spared = spare is not None and earned <= spare
+        recovered = 0 if is_spared else min(owes, earned * share // 100)
+
+        # Nobody is paid less than a farmer who earned less and was spared.
+        if spare is not None and earned - recovered < spare < earned:
+            recovered = earned - spare
         figures[farmer] = [earned, owes, recovered, earned - recovered, owes - recovered]
 
         ending, older = [], 0
@@ -235,11 +240,15 @@ def check_payday(dues, first, last, share):
 
         unpriced = sum(row[4] == "-" for row in rows)
         note = [f"no rate for {unpriced} {'delivery' if unpriced == 1 else 'deliveries'}"] if unpriced else []
+        if is_spared and owes:
+            note = [", ".join(note + ["spared"])]
         table.append([name, *map(show, figures[farmer])] + (note if rows else ["no deliveries"]))
     table.append(["Total"] + [show(sum(column)) for column in zip(*figures.values())])
 
     write("dues.csv", dues_text(dues))
     given = ["chart.csv", "milk.csv", "--terms", "terms.csv", "--from", first, "--to", last, "--recover", str(share)]
+    if spare is not None:
+        given += ["--spare", show(spare)]
     printed, notice = run("payout", *given, "dues.csv").split("\n\n")
     assert [line.split(maxsplit=6) for line in printed.splitlines()[1:]] == table
 
@@ -279,3 +288,11 @@ for farmer, rows in due.items():
     earned, _, recovered, _, _ = map(sum, zip(*(figures[farmer] for figures in paydays)))
     before, after = (sum(row[3] for row in dues if row[1].upper() == farmer) for dues in (ledger, carried))
     assert earned == total(rows, 8) and before == recovered + after, farmer
+
+# The first payday again, sparing exactly what the middle farmer earns. Some of those above that
+# amount repay less than before, and some the same.
+usual = paydays[0]
+middle = sorted(usual[farmer][0] for farmer in due)[FARMERS // 2]
+sparing, _ = check_payday(ledger, "2026-01-01", "2026-01-10", 50, middle)
+repaying = [farmer for farmer in due if sparing[farmer][2] > 0]
+assert {sparing[farmer] == usual[farmer] for farmer in repaying} == {True, False}
