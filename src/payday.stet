@@ -54,6 +54,19 @@ pub fn settle(statements: [Statement], given: [Due], days: Period, policy: Polic
     }
   }
 
+  // If I earned no more than the spared amount, I'm paid all of it, and my dues are carried whole.
+  // If I earned more, I'm paid at least that amount.
+  claim if succeeds and policy.spare is some(spare) {
+    every each in result.accounts {
+      if each.balance.earned <= spare {
+        each.balance.to_pay() == each.balance.earned
+          and every due in dues_of(each.farmer_key, given) { result.carried.has(due) }
+      } else {
+        each.balance.to_pay() >= spare
+      }
+    }
+  }
+
   // A due that isn't yet owed is carried whole, and the file keeps its order.
   claim if succeeds { are_in_file_order(result.carried) }
   claim if succeeds {
@@ -84,6 +97,15 @@ pub fn settle(statements: [Statement], given: [Due], days: Period, policy: Polic
     is_owed_or_later(each.farmer_key, given, days)
   }
 
+  prove every each in accounts {
+    if each.balance.recovered == 0 {
+      every due in dues_of(each.farmer_key, owed) { carried.has(due) }
+    }
+  } by {
+    is_carried_whole(each, dues_of(each.farmer_key, owed), policy, carried)
+  }
+
+  prove every due in given { owed.has(due) or carried.has(due) }
   Payday { accounts, totals, carried }
 }
 
@@ -173,6 +195,10 @@ fn carry(accounts: [Account], later: [Due]) -> List<Due> {
   claim every each in accounts {
     paise_in(dues_of(each.farmer_key, result))
       == paise_in(dues_of(each.farmer_key, later)) + each.balance.still_owed().units
+  }
+
+  claim every each in accounts {
+    every recovery in each.recoveries { recovery.amount > 0 or result.has(recovery.due) }
   }
 
   claim every due in later { result.has(due) }

@@ -48,3 +48,12 @@ proof fn is_owed_or_later(farmer_key: Text, given: [Due], days: Period) {
     == paise_in(dues_of(farmer_key, given.filter(due => not days.ends_before(due.date))))
       + paise_in(dues_of(farmer_key, given.filter(due => days.ends_before(due.date))))
 }
+
+// If nothing is recovered in all, then nothing is for any one due.
+proof fn is_carried_whole(settled: Account, owed: [Due], policy: Policy, carried: [Due]) {
+  require settled.settles(owed, policy)
+  require every recovery in settled.recoveries { recovery.amount > 0 or carried.has(recovery.due) }
+  claim if settled.balance.recovered == 0 {
+    every due in owed { carried.has(due) }
+  }
+}
