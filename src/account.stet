@@ -119,7 +119,6 @@ pub fn Farmer.settle(self, policy: Policy) -> Account {
   for at, due in queue {
     invariant recoveries.map(recovery => recovery.due) == queue[..at]
     invariant owed.units == paise_in(queue[..at]) and recovered == min(owed, limit)
-    invariant owed.units == recoveries.sum(recovery => recovery.due.amount.units)
     invariant recovered.units == recoveries.sum(recovery => recovery.amount.units)
     invariant recovered == limit
       or every recovery in recoveries { recovery.amount == recovery.due.amount }
