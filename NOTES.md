@@ -62,6 +62,7 @@
 - `--spare 0` changes no figure, but notes as `spared` a farmer who owes something and whose
   deliveries earned nothing. The note goes by Earned, so it appears with `--recover 0` too, and not
   for a farmer above the amount who repays less because of it.
+- `--spare` is read as a chart's rate is, so `200.000` and `2e2` both mean Rs 200.
 - Farmers are listed in the order of their first rows in the period, and deliveries in the file's
   order.
 - Terms with different names add up, so two incentives for fat both apply to milk that reaches both

@@ -94,6 +94,34 @@ Add any new bills to the carried file, and settle the second payday from it.
 Check each row that says "no deliveries", since its name may be mistyped. `statements --dues FILE`
 ends each farmer's page with what was recovered for each due, and takes `--recover` too.
 
+### Sparing the smallest earners
+`payout`, `carry` and `statements --dues` take `--spare RUPEES`, which is zero or more, with at most
+two decimal places. Nothing is recovered from a farmer who earned that amount or less in the period.
+The dues aren't forgiven: they're still owed, and `carry` keeps them whole. `payout` notes such a
+farmer as "spared", if the farmer has deliveries and owes something.
+
+    $ tmp/main payout $milk sample/dues.csv --to 2027-01-01 --spare 250
+    Farmer         Earned    Owed  Recovered   To pay  Still owed
+    Asha Patil     219.05  400.00       0.00   219.05      400.00  spared
+    Ravi Jadhav    524.40    0.00       0.00   524.40        0.00
+    Meena Shinde   151.51    0.00       0.00   151.51        0.00
+    Ganesh More    228.80    0.00       0.00   228.80        0.00
+    Om Pawar         0.00   75.00       0.00     0.00       75.00  no deliveries
+    Total         1123.76  475.00       0.00  1123.76      475.00
+
+    Repaired cells add Rs 151.51 to the new total, on 1 delivery. Run audit to see them.
+
+Farmers who earn more go on repaying, oldest due first and within the share, but **are never left
+with less than the spared amount.** Otherwise better milk could mean less to take home. With
+`--spare 200` and the usual share, a farmer who owes Rs 400 is settled like this:
+
+| Earned | Recovered | To pay |
+|-:|-:|-:|
+| 200.00 | 0.00 | 200.00 |
+| 210.00 | 10.00 | 200.00 |
+| 400.00 | 200.00 | 200.00 |
+| 680.00 | 340.00 | 340.00 |
+
 ## The files
 All four are CSV, and sample/ has one of each.
 - **The chart** has the lower edges of the SNF bands across the top, those of the fat bands down the
@@ -180,13 +208,16 @@ These hold for every chart, set of terms and list of deliveries or dues, in a ru
 - Each farmer who has a statement or owes something is settled once, against all of that farmer's
   owed dues and no others. Earned is the statement's New Rs, or nothing without one. Deciding which
   names are one farmer's is only tested.
-- Recovered is what's owed or the share of Earned, rounded down, whichever is less. Nothing is taken
-  for a due until the older ones are cleared, with ties in the file's order.
-- With the same dues and share, more or better milk never lowers To pay.
+- Recovered is the least of what's owed, the share of Earned, rounded down, and what's earned above
+  any spared amount. Nothing is taken for a due until the older ones are cleared, with ties in the
+  file's order.
+- A farmer who earned no more than the spared amount is paid all of it, and each of that farmer's
+  dues is carried whole. One who earned more is paid at least that amount.
+- With the same dues, share and spared amount, more or better milk never lowers To pay.
 - For each of those farmers and the center, Earned is Recovered plus To pay, and the dues given
   equal Recovered plus those that are carried. A payout row's cells hold exactly its five figures.
-- Carried dues are in the file's order, and those after `--to` are whole. That the others keep their
-  own dates, spellings and items is only tested, and so is printing them.
+- Carried dues are in the file's order, and those after `--to` are whole, as a spared farmer's are.
+  That the others keep their own dates, spellings and items is only tested, and so is printing them.
 - Settling the statements against the dues only fails if the center's Earned or Owed is too large to
   hold.
 
@@ -212,4 +243,5 @@ These hold for every chart, set of terms and list of deliveries or dues, in a ru
 
 test/full_year.py runs 146,000 deliveries through the built program. It compares each row of the
 audit, the repair, the statements and the payments, and the repair's cost, with a separate model. It
-does the same for four paydays in a row, which start from 5,000 dues.
+does the same for four paydays in a row, which start from 5,000 dues, and for one that spares half
+of the farmers.
