@@ -156,6 +156,11 @@ nothing.
 
 ## What's proved
 These hold for every chart, set of terms and list of deliveries or dues, in a run that finishes.
+They rely on four jobs that are only tested:
+- reading the deliveries, terms, dues and options, with nothing lost or misread
+- deciding which names are the same, or blank
+- working out SNF and the old amounts, in Python
+- passing each step's result to the next, and printing the tables and the carried dues
 
 **The chart**
 - In a repaired chart, more fat or more solids never lowers the rate, and no cell is below its old
@@ -165,12 +170,12 @@ These hold for every chart, set of terms and list of deliveries or dues, in a ru
 - What `repair` prints reads back as exactly the repaired chart, and a second repair changes
   nothing. So a saved repair passes the audit, and gives the same new amounts. This doesn't cover
   what a spreadsheet or an editor does to the file.
-- A chart has exactly the numbers in its file's cells, and rows that spell a chart are never
-  refused if the corner's label is on one line. Splitting a file into those rows is proved if none
-  is blank and the file has no byte-order mark, which Excel often adds. Otherwise it's only tested.
+- A chart has exactly the numbers in its file, and a well-formed chart is never refused if its
+  corner's label is on one line. For a file with a blank row, or with the byte-order mark that Excel
+  often adds, this is only tested.
 
 **The audit**
-- It finds every gap and reversal, once each and a row at a time, and no other cell.
+- It finds every gap and reversal, once each and in the chart's order, and no other cell.
 - Each finding has the right kind and the cell's own rate. Its repair is the rate in the repaired
   chart, and the cell that it names is for poorer milk and does pay that rate.
 - Its exit code is 1 if a repair would change the chart, and 0 if not. Turning the findings into
@@ -178,23 +183,23 @@ These hold for every chart, set of terms and list of deliveries or dues, in a ru
 
 **A delivery**
 - None with fat above 15 or CLR above 40 is paid. Accepting those up to the limits is only tested.
-- No term is applied unless it has a name that no other term has. Deciding which names are blank or
-  the same, and accepting terms whose names differ, are only tested.
+- No term is applied unless it has a name that no other term has. Accepting terms whose names differ
+  is only tested.
 - An incentive applies from its threshold up, and a deduction below it. Milk that's exactly on a
   threshold gets the incentive, and not the deduction.
-- Chart is the rate in the repaired chart, Plus is all the incentives that apply, and Less is all
-  the deductions, up to Chart + Plus. Milk with no rate has none of them, and earns nothing.
+- On a statement, Chart is the rate in the repaired chart, Plus is all the incentives that apply,
+  and Less is all the deductions, up to Chart + Plus. Milk with no rate has none of them, and earns
+  nothing.
 - Chart + Plus - Less = Rate, and Rate times Litres is New Rs, to the nearest paisa with a half
   going to the farmer. It's never negative. A statement's row holds exactly these figures.
-- Whatever the chart and terms, more or better milk never earns less.
+- Whatever the chart and terms, more litres, fat or SNF in a delivery never makes it earn less.
 
 **The statements**
-- Each farmer has one statement, with all of that farmer's deliveries and no others. Deciding which
-  names are one farmer's is only tested.
+- Each farmer has one statement, with all of that farmer's deliveries and no others.
 - A statement's litres, old amount and new amount are the sums of its deliveries', and all three add
   up to the center's totals. The cells of a row of totals hold exactly those sums.
 - Working out one delivery's new price, or adding up the statements, only fails for a figure that's
-  too large to hold. That nothing between those steps refuses a good register is only tested.
+  too large to hold. That no other step refuses good deliveries is only tested.
 
 **The cost of a repair**
 - `pay` and `payout` follow their tables with the line about repaired cells exactly when a delivery
@@ -206,36 +211,39 @@ These hold for every chart, set of terms and list of deliveries or dues, in a ru
 - A period has just the deliveries from its first day to its last, in their order. Two periods that
   meet end to end earn a farmer exactly what the whole span does.
 - Each farmer who has a statement or owes something is settled once, against all of that farmer's
-  owed dues and no others. Earned is the statement's New Rs, or nothing without one. Deciding which
-  names are one farmer's is only tested.
-- Recovered is the least of what's owed, the share of Earned, rounded down, and what's earned above
-  any spared amount. Nothing is taken for a due until the older ones are cleared, with ties in the
-  file's order.
+  owed dues and no others. Earned is the statement's New Rs, or nothing without one.
+- Recovered is the least of three amounts: what's owed, the share of Earned (rounded down), and
+  what's earned above any spared amount. Nothing is taken for a due until the older ones are
+  cleared, with ties in the file's order.
 - A farmer who earned no more than the spared amount is paid all of it, and each of that farmer's
   dues is carried whole. One who earned more is paid at least that amount.
-- With the same dues, share and spared amount, more or better milk never lowers To pay.
-- For each of those farmers and the center, Earned is Recovered plus To pay, and the dues given
-  equal Recovered plus those that are carried. A payout row's cells hold exactly its five figures.
-- Carried dues are in the file's order, and those after `--to` are whole, as a spared farmer's are.
-  That the others keep their own dates, spellings and items is only tested, and so is printing them.
+- With the same dues, share and spared amount, more litres, fat or SNF in any of a farmer's
+  deliveries never lowers To pay. More milk in all can still pay less if it comes in smaller cans,
+  which may miss an incentive for litres.
+- For each farmer in the payout, and for the center, Earned is Recovered plus To pay, and the dues
+  given equal Recovered plus those carried. A payout row's cells hold exactly its five figures.
+- Carried dues are in the file's order. Those after `--to` are unchanged, as a spared farmer's are.
+  That the others keep their own dates, spellings and items is only tested.
 - Settling the statements against the dues only fails if the center's Earned or Owed is too large to
   hold.
 
 ## What's checked on every run
-- The Python module gives one answer for each delivery, and none is negative or not a number.
+- The Python module gives one answer for each delivery, and each is a number that isn't negative.
 - An edge's short form, such as 8.5, reads back as that edge. If it didn't, `repair` would print all
   four places, so the proof above doesn't depend on it.
 
 ## What's only tested
 - The Python module, and the passing of numbers to and from it, so every SNF and old amount. Tests
   show that its estimate, rounded to four places, is the formula's exact value.
-- Reading the rows of the deliveries and the terms, and so that no row is lost on the way in. From a
-  row on, it's proved that a delivery keeps its litres and fat, and that a threshold is the row's
-  number on the row's measure. A term's kind and amount are only tested.
+- Reading the rows of the deliveries and the terms. Once a row is read, it's proved that a delivery
+  keeps its date, litres and fat, and a term its measure and threshold. That a delivery keeps its
+  farmer, and a term its kind and amount, is only tested.
 - Reading the dues, and that what `carry` prints reads back as the same dues. That's tried on
   generated dues, and on names and items with commas, quotes and line breaks.
-- The lines that end a statement with dues, and refusing bad options.
-- Refusing a row that stray quotes have joined to the next, in all four files.
+- The lines that end a statement with dues.
+- Reading `--from`, `--to`, `--recover` and `--spare`, and refusing bad options.
+- Refusing a row that stray quotes have joined to the next, in all four files. If one of those rows
+  is also a cell short, rows can be lost without a word. REVIEWS.md has that bug.
 - The order of the farmers, and the code in main that opens the files, passes each step's result to
   the next, prints and exits.
 - Putting the rows together under their headings, and their other cells: the date, fat, SNF, change
