@@ -1,5 +1,77 @@
 # Reviews
 
+## 2027-01-08, second review, at 7c27d06
+This looked where the review below didn't, and found one more bug in reading files.
+
+### Bug: ditto marks give one farmer another's milk or dues, if a note takes two lines
+Every row of this register is whole, unlike in the bug below. Meena's note is properly quoted.
+
+    date,farmer,shift,litres,fat,clr,note
+    2027-01-01,Asha,morning,10,4.1,29.5,
+    2027-01-01,Ravi,",2,4.1,29.5,
+    2027-01-01,Meena,",20,4.1,29.5,"late
+    new can"
+
+**The right answer** is exit code 2 and an error for line 3, as it is with the note on one line.
+NOTES.md lets a cell take several lines, and with `morning` for both marks, all three are paid
+rightly. Rule 5 makes a statement the sum of the farmer's own deliveries, with none left out.
+
+**What it did.** `tmp/main pay sample/chart.csv register.csv` exits with 0. Ravi brought 2 litres,
+worth Rs 68.00, and is paid for Meena's 20. She gets nothing. `statements` does the same, and
+`payout` also lost 50 good rows that were put between the two marks.
+
+    Farmer  Litres  Old Rs   New Rs  Change
+    Asha     10.00  327.00   340.00  +13.00
+    Ravi     20.00  654.00   680.00  +26.00
+    Total    30.00  981.00  1020.00  +39.00
+
+In dues, it breaks rule 16. With this file, and Rs 680 earned by each of Ravi and Meena, `payout`
+says that Ravi owes Rs 900 and takes Rs 340 from him, though he owes 50. Meena owes nothing. `carry`
+keeps the rest under Ravi's name, and the next payday takes another Rs 340.
+
+    date,farmer,item,amount,note
+    2027-01-01,Asha,Feed,100,
+    2027-01-01,Ravi,",50,
+    2027-01-01,Meena,",900,"3 bags
+    signed"
+
+A cell of two lines that comes before the first mark, in its row, also gets past. That lost a due,
+and an incentive from a file of terms.
+
+### For the owner to decide
+Each of these was tried, exits with 0 and isn't in the list below.
+- **A slip in the chart's best or poorest cell passes the audit.** In the sample's repaired chart,
+  439.0 for 43.90 pays Rs 4390 for 10 litres, and 2.86 for 28.60 pays Rs 28.60. Neither is a
+  reversal, so there's no line about repaired cells.
+- **A chart that has lost its last rows is accepted,** since the top band has no end. Without two
+  of them, the sample's deliveries earn Rs 92.20 less, with no note.
+- **Evening milk in its own columns isn't paid.** `litres pm`, `fat pm` and `clr pm` are ignored as
+  extra columns, and nothing lists the columns that were ignored.
+- **Names that have turned into question marks are one farmer.** A spreadsheet can save Indian
+  names that way if it doesn't use UTF-8. Two cans under `???` were added up, and repaid one due.
+- **More names that look alike are two farmers:** D'Souza with a straight or a curly apostrophe,
+  Ram 12 and Ram १२, आशा typed with अ and ा, and Malayalam's two ways to type the end of രാമൻ.
+  Nothing is recovered, and the due shows as "no deliveries".
+- **A due's date can hide it, or be overlooked.** With `--to`, one dated 2072 for 2027 is nowhere in
+  the payout. Without `--to`, January's milk repaid Rs 224.95 of an instalment that's dated in June.
+- **Forgetting `--terms` on `carry`** changes the dues, as forgetting `--spare` does. After
+  README.md's first payday, Asha owes Rs 289.50, and not 290.48.
+- **`carry` writes an item such as `=1+1` as it is,** so a spreadsheet may run it as a formula.
+
+### What else was tried
+- 600 random charts with edges of up to four places, zero rates, gaps and ties, against a new model.
+  The audit's cells, reasons, counts and exit code agreed. So did the fat, SNF and notes of 36,000
+  statement rows, and each Old Rs was what the Python module gives when it's called directly.
+- 600 files with a bad row after blank rows, cells of several lines and mixed line endings. Each was
+  refused with the right line number.
+- UTF-16, semicolons, lone CRs, other forms of date, odd terms, misplaced arguments, one pipe given
+  as two files, and `carry` appended to its own file. None gave a wrong answer.
+- Starting it through a link, with no environment, with bad Python settings, with closed standard
+  streams, and 24 times at once. A slow pipe, and a register replaced during a run, did no harm.
+- Killing its Python process at four moments. Each run exited with 101, and printed no payments.
+- A million blank rows, a note of a million lines, and a name with 200,000 accents took 0.1 s each.
+  4 million deliveries with Devanagari names took 34 s and 3 GB, and their total was right.
+
 ## 2027-01-08, at 8c86620
 One bug was found, in reading files. None was found in the repair, prices, recoveries or `--spare`.
 
