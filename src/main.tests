@@ -333,6 +333,47 @@ test "ditto marks on two rows don't make a delivery vanish" with scenarios {
   })
 }
 
+fn line_break_refusal(file: Str, line: Int) -> CommandResult {
+  refusal("{file}: line {line}: a row must be one line, so look for a line break or a stray quote")
+}
+
+test "ditto marks don't pay one farmer for another's milk" with scenarios {
+  register = """
+    date,farmer,shift,litres,fat,clr,note
+    2027-01-01,Asha,morning,10,4.1,29.5,
+    2027-01-01,Ravi,",2,4.1,29.5,
+    2027-01-01,Meena,",20,4.1,29.5,"late
+    new can"
+    """
+  with_tool(() => {
+    write_file("ditto.csv", register)
+    expect run_command("pay chart.csv ditto.csv") == line_break_refusal("ditto.csv", 3)
+  })
+}
+
+test "ditto marks don't make a due vanish, though a row is a cell short" with scenarios {
+  ledger = """
+    date,farmer,item,amount,by,note
+    2027-01-01,Asha,Feed,100,Om,bran
+    2027-01-01,Ravi,Vet,50,"
+    2027-01-01,Meena,Feed,300,",late
+    """
+  with_tool(() => {
+    write_file("ditto.csv", ledger)
+    expect run_command("{each(dues_commands)} ditto.csv") == line_break_refusal("ditto.csv", 3)
+  })
+}
+
+test "a term's note can't take two lines" with scenarios {
+  center_terms =
+    "name,kind,per_litre,measure,threshold,note\nChilling,deduction,0.30,,,\"agreed\nin May\"\n"
+  with_tool(() => {
+    write_file("noted.csv", center_terms)
+    expect run_command("pay chart.csv milk.csv --terms noted.csv")
+      == line_break_refusal("noted.csv", 2)
+  })
+}
+
 test "a second file of terms is refused, and doesn't replace the first" with scenarios {
   with_tool(() => {
     write_file("bonus.csv", "name,kind,per_litre,measure,threshold\nFestival,incentive,1,,\n")
