@@ -96,3 +96,44 @@ test "wherever quotes stray into a file, it's refused or no row is lost" {
     expect labels.map(((line, _)) => line) == [2, 3, 4, 5]
   }
 }
+
+// Every text that's made of at most this many letters, commas, quotes and line breaks.
+fn short_texts(max_size: Size) -> List<Text> {
+  if max_size == 0 { return [""] }
+  rests = short_texts(max_size - 1)
+  [""] + ["x", ",", "\"", "\n", "\r"].flat_map(first => rests.map(rest => first + rest))
+}
+
+type Reading = labels(List<(Size, Label)>) | broken(line: Size) | uneven
+
+// What a person would make of a file whose first line is its headings, taking each line by itself.
+fn line_by_line(text: Str) -> Reading {
+  var rows = List<(Size, List<Text>)>()
+  for at, line in text.lines() {
+    if line.has('\r') { return :broken(at + 1) }
+    found = csv.rows(line, ',') catch _ { return :broken(at + 1) }
+    if found.first() is some(row) and row.join("") != "" { rows.push((at + 1, row)) }
+  }
+
+  if rows.any(((_, row)) => row.size != rows[0].1.size) { return :uneven }
+  :labels(rows[1..].map(((line, row)) => (line, Label { first: row[0], second: row[1] })))
+}
+
+test "every line is read as its own row, or the file is refused at the line that's broken" {
+  start = each("first,second\n", "first,second,", "first,second,note\nx,x,")
+  for rest in short_texts(7) {
+    text = start + rest
+    match line_by_line(text) {
+      :labels(labels) => expect read<Label>(text) == labels
+      :uneven => expect read<Label>(text) fails csv.ParseError { kind: :wrong_cell_count, .. }
+      :broken(line) => {
+        _ = read<Label>(text) catch e {
+          expect "{e}".contains("line {line}")
+          continue
+        }
+
+        panic("{[text]} was accepted")
+      }
+    }
+  }
+}
