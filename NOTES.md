@@ -33,7 +33,10 @@
 18. Periods that meet end to end earn me exactly what the whole span does.
 19. If I earned no more than the amount of `--spare`, I'm paid all of it, and my dues are carried
     whole. If I earned more, I'm paid at least that amount, and otherwise repay as usual.
-20. `carry` keeps control characters in names and items, so that a due stays with its farmer.
+20. `carry` keeps control characters in names and items, so that a due stays with its farmer. A line
+    break never gets that far.
+21. Every line that isn't blank or the headings is read as its own delivery, due or term, or the
+    file is refused.
 
 ## Other rules
 - SNF is estimated by Richmond's formula, `CLR / 4 + 0.21 × fat + 0.36`, from a lactometer reading
@@ -70,10 +73,9 @@
 - All the terms go in one file, and a second `--terms` is refused.
 - Blank rows are ignored in all four files, even above the headings, and whatever their length.
   They still count toward an error's line number.
-- A quoted cell may take several lines. But if the row's first and last lines each have the commas
-  of a whole row, it's refused, since that's how stray quotes such as ditto marks hide a row.
-- If a carried row would look like that, `carry` ends its item with a line break, which is ignored
-  when it's read back.
+- A row whose only content is a quoted line break isn't blank, and is refused, except in a chart.
+- A chart's corner may take several lines. But if the row's first and last lines each have the
+  commas of a whole row, it's refused, since that's how stray quotes hide a row.
 - Extra columns in deliveries, terms and dues, and the case of their headings, are ignored. Only a
   column that's used can't be repeated.
 - A rate of 0 is a rate and not a gap, so terms apply to it. Equal rates aren't a reversal.

@@ -138,6 +138,12 @@ All four are CSV, and sample/ has one of each.
 - **Dues** have a `date`, a `farmer`, an `item` that isn't blank, and an `amount` in rupees that's
   above zero. Farmers' names match as they do in deliveries.
 
+**A row is one line** in deliveries, terms and dues, since otherwise two ditto marks (`"`) would join
+the rows between them. A line break (LF or CR) in any cell is refused, even in a heading or an extra
+column, and the error gives the line where that row starts. So a note, a name or an item of several
+lines has to be put on one, even in a file that was carried earlier. Quoted commas and doubled
+quotes work, and `carry` keeps other control characters.
+
 A delivery earns its litres times its cell's rate plus incentives less deductions, to the nearest
 paisa, with a half going to the farmer. It never earns less than zero, and milk with no rate earns
 nothing.
@@ -239,11 +245,12 @@ They rely on four jobs that are only tested:
   keeps its date, litres and fat, and a term its measure and threshold. That a delivery keeps its
   farmer, and a term its kind and amount, is only tested.
 - Reading the dues, and that what `carry` prints reads back as the same dues. That's tried on
-  generated dues, and on names and items with commas, quotes and line breaks.
+  generated dues, and on names and items with commas, quotes and control characters.
 - The lines that end a statement with dues.
 - Reading `--from`, `--to`, `--recover` and `--spare`, and refusing bad options.
-- Refusing a row that stray quotes have joined to the next, in all four files. If one of those rows
-  is also a cell short, rows can be lost without a word. REVIEWS.md has that bug.
+- That each line of the deliveries, terms and dues is read as its own row, or the file is refused.
+  That's tried on every mix of up to seven letters, commas, quotes and line breaks.
+- Refusing a chart whose rows stray quotes have joined.
 - The order of the farmers, and the code in main that opens the files, passes each step's result to
   the next, prints and exits.
 - Putting the rows together under their headings, and their other cells: the date, fat, SNF, change

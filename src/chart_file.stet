@@ -24,6 +24,14 @@ InvalidChart is Shown {
   fn text(self) -> Text { "line {@line}, column {@column}: {@problem.message}" }
 }
 
+pub data JoinedRows { line: Size }
+
+JoinedRows is Shown {
+  fn text(self) -> Text {
+    "line {@line}: a quote that's closed on a later line joins two rows into one"
+  }
+}
+
 data Row { line: Size, cells: List<Text> }
 
 pub spec fn has_bands(prices: Chart) -> Bool {
@@ -44,9 +52,16 @@ fn check_corner(rows: [Row]) {
 
   heading = rows.first() else return
   corner = heading.cells.first() else return
-  if corner.has('\n') and records.is_joined(heading.cells) {
-    fail records.JoinedRows { line: heading.line }
-  }
+  if corner.has('\n') and is_joined(heading.cells) { fail JoinedRows { line: heading.line } }
+}
+
+// Unlike a label that takes two lines, stray quotes leave a row whose first and last lines each
+// have enough commas to be a whole row.
+fn is_joined(row: [Text]) -> Bool {
+  text = row.join(",")
+  (_, some(last_line)) = text.cut_last('\n') else return false
+  (first_line, _) = text.cut('\n')
+  min(first_line.count(","), last_line.count(",")) >= row.size - 1
 }
 
 fn filled_rows(text: Str) -> List<Row> {

@@ -44,12 +44,7 @@ pub fn read(text: Str) -> List<Due> {
 pub fn write(dues: [Due]) -> Text {
   var text = "date,farmer,item,amount\n"
   for due in dues {
-    var cells: List<Text> = ["{due.date}", due.farmer, due.item, "{due.amount}"]
-
-    // Without its extra columns, a row with a line break and many commas could be refused as two
-    // that stray quotes have joined. One more break shortens its last line, and reading trims it.
-    if records.is_joined(cells) { cells[2].push('\n') }
-    csv.add_exact_row(edit text, cells, ',', :lf)
+    csv.add_exact_row(edit text, ["{due.date}", due.farmer, due.item, "{due.amount}"], ',', :lf)
   }
 
   text

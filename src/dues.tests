@@ -40,38 +40,57 @@ test "a missing column is refused, even with no dues" {
 }
 
 test "ditto marks on two rows don't make a due vanish" {
-  expect read("{header}2027-01-01,A,\",5\n2027-01-01,B,\",5") fails records.JoinedRows { line: 2 }
+  expect read("{header}2027-01-01,A,\",5\n2027-01-01,B,\",5") fails records.LineBreak { line: 2 }
 }
 
 test "a cell is quoted only where CSV needs it" {
   rows =
-    "2027-01-01,\"A\",=Feed,1\n2027-01-01,\"A, B\",\"6\"\" pipe\",0.5\n0001-01-01,A,\"x\ny\",1200"
+    "2027-01-01,\"A\",=Feed,1\n2027-01-01,\"A, B\",\"6\"\" pipe\",0.5\n0001-01-01,A,\"x\ty\",1200"
   expect write(read("{header}{rows}")).lines() == [
     "date,farmer,item,amount",
     "2027-01-01,A,=Feed,1.00",
     `2027-01-01,"A, B","6"" pipe",0.50`,
-    `0001-01-01,A,"x`,
-    `y",1200.00`,
+    "0001-01-01,A,x\ty,1200.00",
   ]
 }
 
 test "control characters are kept, so that a due stays with its farmer" {
-  text = "{header}2027-01-01,Asha\tPatil,\"Feed\x1b\nbran\",5.00\n"
+  text = "{header}2027-01-01,Asha\tPatil,Feed\x1b\x0b\u{85}\u{2028}bran,5.00\n"
   expect write(read(text)) == text
   expect read(text)[0].farmer_key == names.key("Asha Patil")
 }
 
-fn reads_back(dues: [Due]) -> Bool {
-  read(write(dues)).map(due => Due { ..due, line: 0 }) == dues.map(due => Due { ..due, line: 0 })
+// A file with this row is refused if it has a line break. Otherwise its due can be carried.
+fn check_carrying(date: time.Date, farmer: Str, item: Str, amount: Amount) {
+  var text = Text(header)
+  csv.add_exact_row(edit text, ["{date}", farmer, item, "{amount}"], ',', :crlf)
+  if (farmer + item).chars.any(c => c is '\n' | '\r') {
+    expect read(text) fails records.LineBreak { line: 2 }
+    return
+  }
+
+  due = Due {
+    line: 2,
+    date,
+    farmer: names.tidied(farmer),
+    farmer_key: names.key(farmer),
+    item: names.tidied(item),
+    amount,
+  }
+
+  expect read(text) == [due]
+  expect read(write([due, due])) == [due, Due { ..due, line: 3 }]
 }
 
-test "an item on two lines reads back, though it looks like two rows without its extra column" {
-  dues = read("date,farmer,item,amount,bill\n2027-01-01,A,\"Feed, bran\nsalt, oil, rope\",5,17")
-  expect write(dues) == "{header}2027-01-01,A,\"Feed, bran\nsalt, oil, rope\n\",5.00\n"
-  expect reads_back(dues)
+const new_year = time.Date { year: 2027, month: 1, day: 1 }
+
+test "an item on two lines is refused, even as carry used to write it" {
+  expect read(
+    "{header}2027-01-01,A,\"Feed, bran\nsalt, oil, rope\n\",5.00\n"
+  ) fails records.LineBreak { line: 2 }
 }
 
-test "any mix of awkward characters reads back" {
+test "any mix of awkward characters is refused or reads back" {
   pieces = ["", "x", ",,,", "\"", "\n", "\r\n", "\r", "\t", "\u{feff}", "\u{200d}", "\x1b"]
   var spellings = List<Text>()
   for first in pieces {
@@ -83,26 +102,12 @@ test "any mix of awkward characters reads back" {
 
   for odd in spellings {
     for other in ["A", "A,,,B", "A\nB"] {
-      expect reads_back([due_for(odd, other), due_for(other, odd)])
+      check_carrying(new_year, odd, other, 1)
+      check_carrying(new_year, other, odd, 1)
     }
   }
 }
 
-fn due_for(farmer: Str, item: Str) -> Due {
-  Due {
-    line: 0,
-    date: time.Date { year: 2027, month: 1, day: 1 },
-    farmer: names.tidied(farmer),
-    farmer_key: names.key(farmer),
-    item: names.tidied(item),
-    amount: 1,
-  }
-}
-
-test "any dues read back" (rows: List<Row>) {
-  expect reads_back(rows.map(row => Due {
-    ..due_for(row.farmer, row.item),
-    date: row.date,
-    amount: row.amount,
-  }))
+test "any dues are refused or read back" (rows: List<Row>) {
+  for row in rows { check_carrying(row.date, row.farmer, row.item, row.amount) }
 }

@@ -215,7 +215,7 @@ test "a row adds up by hand when its deductions are cut short" with scenarios {
 
 test "a name can't control the terminal or add a line" with scenarios {
   with_tool(() => {
-    write_file("odd.csv", "{header}2027-01-01,\"A\x1b[2J\nB\",1,4,28\n")
+    write_file("odd.csv", "{header}2027-01-01,A\x1b[2J\x0bB,1,4,28\n")
     command = each("pay", "statements")
     expect run_command("{command} chart.csv odd.csv").stdout.contains("A\u{fffd}[2J\u{fffd}B")
   })
@@ -328,8 +328,7 @@ test "ditto marks on two rows don't make a delivery vanish" with scenarios {
     """
   with_tool(() => {
     write_file("ditto.csv", register)
-    expect run_command("pay chart.csv ditto.csv")
-      == refusal("ditto.csv: line 3: a quote that's closed on a later line joins two rows into one")
+    expect run_command("pay chart.csv ditto.csv") == line_break_refusal("ditto.csv", 3)
   })
 }
 
@@ -634,7 +633,7 @@ test "a farmer who only owes has no page" with scenarios {
 
 test "an item can't control the terminal or add a line to a statement" with scenarios {
   with_tool(() => {
-    write_file("odd.csv", "{dues_header}2027-01-01,Asha,\"A\x1b[2J\nB\",500\n")
+    write_file("odd.csv", "{dues_header}2027-01-01,Asha,A\x1b[2J\x0bB,500\n")
     expect run_command("statements small.csv whole.csv --dues odd.csv --recover 10").stdout
       .contains("Rs 61.20 for A\u{fffd}[2J\u{fffd}B of 2027-01-01, leaving Rs 438.80.\n")
   })

@@ -1,6 +1,7 @@
 import csv
 import unicode
 import ./chart_file
+import ./records
 
 fn payroll_for(rows: Str) -> Payroll {
   prices = chart_file.read(",8.0\n4.0,33.33\n5.0,30.00\n")
@@ -61,14 +62,18 @@ test "no invisible character splits a farmer, wherever it is in the name" {
 
 test "no kind or number of spaces between its words splits a farmer" {
   (first, last) = each(("Asha", "Patil"), ("राजू", "मोरे"))
-  spaces = chars_where(c => c.is_space())
+  spaces = chars_where(c => c.is_space() and c is not '\n' | '\r')
   gaps = spaces.flat_map(space => ["{space}", " {space}", "{space}\u{200d}{space}"])
   expect farmer_count(gaps.map(gap => "{first}{gap}{last}")) == 1
 }
 
 test "a name with nothing to see is refused" {
   for unseen in chars_where(c => c.is_space() or unicode.is_default_ignorable(c)) {
-    expect farmer_count(["{unseen}"]) fails csv.RecordError { line: 2, .. }
+    if unseen is '\n' | '\r' {
+      expect farmer_count(["{unseen}"]) fails records.LineBreak { line: 2 }
+    } else {
+      expect farmer_count(["{unseen}"]) fails csv.RecordError { line: 2, .. }
+    }
   }
 }
 

@@ -7,22 +7,12 @@ MissingColumn is Shown {
   fn text(self) -> Text { "the first row has no column named {@name}" }
 }
 
-pub data JoinedRows { line: Size }
+pub data LineBreak { line: Size }
 
-JoinedRows is Shown {
+LineBreak is Shown {
   fn text(self) -> Text {
-    "line {@line}: a quote that's closed on a later line joins two rows into one"
+    "line {@line}: a row must be one line, so look for a line break or a stray quote"
   }
-}
-
-// To a CSV reader, two stray quotes such as ditto marks make one cell of all that's between them.
-// Unlike a note that takes two lines, that leaves a row whose first and last lines each have enough
-// commas to be a whole row.
-pub fn is_joined(row: [Text]) -> Bool {
-  text = row.join(",")
-  (_, some(last_line)) = text.cut_last('\n') else return false
-  (first_line, _) = text.cut('\n')
-  min(first_line.count(","), last_line.count(",")) >= row.size - 1
 }
 
 // A spreadsheet saves a blank row as a line of commas.
@@ -51,21 +41,38 @@ pub fn read<T: csv.Csv + Owned>(text: Str) -> List<(Size, T)> {
 // headings. Every other row stays on its line, which errors refer to.
 fn tidied(text: Str, columns: [Text]) -> Text {
   var reader = csv.reader(text, ','), tidy = "", next_line = 1
-  while reader.next() {
-    if is_blank(reader.row) { continue }
-    if is_joined(reader.row) { fail JoinedRows { line: reader.line } }
-    start = tidy.size
+  while next_filled_row(edit reader) {
+    is_first = tidy.is_empty()
     for _ in next_line..reader.line { tidy.push('\n') }
-    if start == 0 {
+    if is_first {
       csv.add_exact_row(edit tidy, reader.row.map(cell => heading(cell, columns)), ',', :lf)
     } else {
       csv.add_exact_row(edit tidy, reader.row, ',', :lf)
     }
 
-    next_line += tidy.bytes[start..].count(byte => byte == '\n')
+    next_line = reader.line + 1
   }
 
   tidy
+}
+
+// To a CSV reader, two stray quotes such as ditto marks make one cell of all the rows between them.
+// Nothing tells that from a note of several lines, so no cell may have a line break.
+fn next_filled_row(edit reader: csv.Reader) -> Bool {
+  loop {
+    has_row = reader.next() catch e {
+      // A stray quote may only upset the reader many lines later, where nothing is wrong.
+      if e.line > reader.line { fail LineBreak { line: reader.line } }
+      fail e
+    }
+
+    if not has_row { return false }
+    if reader.row.any(cell => cell.has('\n') or cell.has('\r')) {
+      fail LineBreak { line: reader.line }
+    }
+
+    if not is_blank(reader.row) { return true }
+  }
 }
 
 fn heading(cell: Str, columns: [Text]) -> Text {

@@ -32,15 +32,18 @@ test "extra columns may share a name, but one that's used may not" {
   }
 }
 
-test "line breaks inside quotes are kept, and count toward the line number" {
-  text = "owner,litres,\"a\nnote\"\n\"A\n,,\nB\",1,\n\"\n\",,\nC,2,"
-  expect read<Can>(text) == [(3, can("A\n,,\nB", 1)), (8, can("C", 2))]
+test "a line break is refused in any cell, at the line where its row starts" {
+  gap = each("\n", "\r\n", "\r")
+  expect read<Can>("\nowner,litres,\"a{gap}note\"\nA,1,") fails LineBreak { line: 2 }
+
+  row = each("\"A{gap}B\",1,", "A,\"1{gap}\",", "A,1,\"late{gap}sour\"", "\"{gap}\",,")
+  expect read<Can>("owner,litres,note\n,,\n{row}\nC,2,") fails LineBreak { line: 3 }
 }
 
-test "a note may take two lines, unless both could be whole rows" {
-  expect read<Can>("owner,litres,note\nA,1,\"late, warm, sour\nB,2\"") == [(2, can("A", 1))]
-  expect read<Can>("note,owner,litres\n\"late, warm\nB,2,sour\",A,1") == [(2, can("A", 1))]
-  expect read<Can>("owner,litres,note\nA,1,\"late\nB,2,sour\"") fails JoinedRows { line: 2 }
+test "a lone ditto mark is blamed, and not the next row that has quotes" {
+  expect read<Can>("owner,litres,note\nA,1,\"\nB,2,\nC,3,\"late, sour\"") fails LineBreak {
+    line: 2,
+  }
 }
 
 type SheetRow = filled(owner: Text, litres: Int) | commas(u8)
@@ -55,14 +58,8 @@ test "each row that isn't blank is read once, with its line" (rows: List<SheetRo
         var written = ""
         csv.add_exact_row(edit written, ["<{owner}>", "{litres}"], ',', ending)
 
-        // A comma before the first line break makes this the same text as two rows.
-        if owner.has('\n') and owner.cut('\n').0.has(',') {
-          _ = read<Can>(text + written) catch JoinedRows(joined) {
-            expect joined.line == line
-            continue
-          }
-
-          panic("the row was accepted")
+        if owner.has('\n') or owner.has('\r') {
+          expect read<Can>(text + written) fails LineBreak { line }
         } else {
           expected.push((line, can("<{owner}>", litres)))
           text.add(written)
