@@ -373,6 +373,24 @@ test "a term's note can't take two lines" with scenarios {
   })
 }
 
+test "evening milk in its own columns isn't left unpaid" with scenarios {
+  register = """
+    date,farmer,litres,fat,clr,evening litres,evening fat,evening clr
+    2027-01-01,Asha,10,4.1,29.5,8,4.1,29.5
+    """
+  command = each(
+    "pay chart.csv wide.csv",
+    "statements chart.csv wide.csv",
+    "payout chart.csv wide.csv dues.csv",
+    "carry chart.csv wide.csv dues.csv",
+  )
+  problem = `the column "evening litres" wouldn't be paid, since each delivery needs its own row`
+  with_tool(() => {
+    write_file("wide.csv", register)
+    expect run_command(command) == refusal("wide.csv: line 1: {problem}")
+  })
+}
+
 test "a second file of terms is refused, and doesn't replace the first" with scenarios {
   with_tool(() => {
     write_file("bonus.csv", "name,kind,per_litre,measure,threshold\nFestival,incentive,1,,\n")
