@@ -78,6 +78,32 @@ test "a missing column is refused, even with no deliveries" {
   expect read(header).is_empty()
 }
 
+// A register of one delivery, below a blank row, with an extra column at this place.
+fn with_column(heading: Str, at: Size) -> Text {
+  var headings: List<Text> = ["date", "farmer", "Litres", "fat", "clr"]
+  var cells: List<Text> = ["2027-01-01", "A", "10", "4", "28"]
+  headings.insert(at, heading)
+  cells.insert(at, "8")
+  ",,\n{headings.join(",")}\n{cells.join(",")}"
+}
+
+test "no column that says it has litres is passed over, however it's headed and wherever it is" {
+  word = each("litres", "LITRES", "liTRes")
+  heading =
+    each("{word} pm", "Evening {word}", "{word}2", "milli{word}", "शाम ({word})", "{word}\u{a0}")
+  _ = read(with_column(heading, each(0..=5))) catch e {
+    expect "{e}".starts_with("line 2: ") and "{e}".contains(heading)
+    return
+  }
+
+  panic("the register was accepted")
+}
+
+test "any other extra column is ignored" {
+  heading = each("rate per litre", "liters", "lit res", "evening", "fat pm", "")
+  expect read(with_column(heading, each(0..=5))) == read("{header}2027-01-01,A,10,4,28")
+}
+
 test "an estimate that's missing or makes no sense isn't used" {
   OldModule.estimate_solids.answer_next(
     each(:ok([]), :ok([8.0, 8.0]), :ok([-1.0]), :ok([F64.nan()]), :malformed)
