@@ -76,8 +76,10 @@
 - A row whose only content is a quoted line break isn't blank, and is refused, except in a chart.
 - A chart's corner may take several lines. But if the row's first and last lines each have the
   commas of a whole row, it's refused, since that's how stray quotes hide a row.
-- Extra columns in deliveries, terms and dues, and the case of their headings, are ignored. Only a
-  column that's used can't be repeated.
+- The case of a heading is ignored in deliveries, terms and dues. Only a column that's used can't be
+  repeated. Terms and dues may have any extra columns, even one for litres.
+- An extra column for litres is refused in deliveries even if it's empty, and before any missing
+  column is.
 - A rate of 0 is a rate and not a gap, so terms apply to it. Equal rates aren't a reversal.
 - A gap that can't be repaired is listed by every audit, but doesn't make it exit with 1.
 - The repaired chart's corner cell is always `fat/snf`.

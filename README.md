@@ -130,6 +130,9 @@ All four are CSV, and sample/ has one of each.
   lactometer reading. SNF is estimated as `clr / 4 + 0.21 × fat + 0.36`. A delivery is refused if
   its fat is above 15 or its CLR is above 40, as when a decimal point is lost. Exactly 15 and 40 are
   accepted, and these limits don't apply to a chart's edges or a term's threshold.
+  Each delivery needs its own row, so the file is refused if an extra column's heading contains
+  `litres` in any case, as `Litres PM` does. Other extra columns, such as `rate per litre`, are
+  ignored.
 - **Terms** are optional. Each has a `name`, a `kind` (incentive or deduction) and rupees
   `per_litre`. With a `measure` (fat, snf or litres) and a `threshold`, an incentive applies from
   the threshold up, and a deduction below it. With both cells empty, it always applies. A term is
@@ -151,6 +154,7 @@ nothing.
 ## Limits
 - A repeated row is a second delivery, so a day that's pasted twice is paid twice. Likewise, a due
   that's pasted twice is owed twice.
+- Evening milk under a heading without `litres`, such as `evening` or `liters pm`, is ignored.
 - Litres, rates, terms' amounts and dues have no limits, since sizes differ between centers. So a
   lost decimal point in one of them isn't refused.
 - The program keeps no record of past paydays. Periods that overlap pay for the same milk twice, and
@@ -250,6 +254,7 @@ They rely on four jobs that are only tested:
 - Reading `--from`, `--to`, `--recover` and `--spare`, and refusing bad options.
 - That each line of the deliveries, terms and dues is read as its own row, or the file is refused.
   That's tried on every mix of up to seven letters, commas, quotes and line breaks.
+- Refusing an extra column of litres.
 - Refusing a chart whose rows stray quotes have joined.
 - The order of the farmers, and the code in main that opens the files, passes each step's result to
   the next, prints and exits.

@@ -32,7 +32,20 @@ ImpossibleMilk is Shown {
   fn text(self) -> Text { "line {@line}: fat and estimated SNF come to more than 100%" }
 }
 
+pub data ExtraLitres { line: Size, heading: Text }
+
+ExtraLitres is Shown {
+  fn text(self) -> Text {
+    column = "the column \"{@heading}\""
+    "line {@line}: {column} wouldn't be paid, since each delivery needs its own row"
+  }
+}
+
 pub fn read(text: Str) -> List<Delivery> {
+  for (line, heading) in records.extra_headings<Row>(text) {
+    if heading.lower_ascii().contains("litres") { fail ExtraLitres { line, heading } }
+  }
+
   rows = records.read<Row>(text)
   samples = rows.map(((_, row)) => Sample { fat: F64(row.fat), clr: F64(row.clr) })
   :ok(estimates) = OldModule.estimate_solids(samples) else fail BadAnswer {}

@@ -104,6 +104,13 @@ test "any other extra column is ignored" {
   expect read(with_column(heading, each(0..=5))) == read("{header}2027-01-01,A,10,4,28")
 }
 
+test "two shifts side by side are told to use rows, though no column is named just litres" {
+  expect read("date,farmer,litres am,fat am,clr am,litres pm,fat pm,clr pm\n") fails ExtraLitres {
+    line: 1,
+    heading: "litres am",
+  }
+}
+
 test "an estimate that's missing or makes no sense isn't used" {
   OldModule.estimate_solids.answer_next(
     each(:ok([]), :ok([8.0, 8.0]), :ok([-1.0]), :ok([F64.nan()]), :malformed)

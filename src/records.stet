@@ -36,6 +36,14 @@ pub fn read<T: csv.Csv + Owned>(text: Str) -> List<(Size, T)> {
   found
 }
 
+// Returns the heading of each column that `read` ignores, as it's written, with its line number.
+pub fn extra_headings<T: csv.Csv>(text: Str) -> List<(Size, Text)> {
+  columns = csv.column_names<T>()
+  var reader = csv.reader(text, ',')
+  if not next_filled_row(edit reader) { return [] }
+  reader.row.filter(cell => heading(cell, columns).is_empty()).map(cell => (reader.line, cell))
+}
+
 // A named reader would take a blank first row for the headings, and refuse a blank row of another
 // length, or two extra columns with one name. So this empties the blank rows and the extra
 // headings. Every other row stays on its line, which errors refer to.
