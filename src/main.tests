@@ -681,6 +681,26 @@ test "a bad due is refused, whatever its date" with scenarios {
   })
 }
 
+test "farmers whose names are lost or dittoed aren't paid or charged as one" with scenarios {
+  (name, problem) =
+    each(("??? ????", "must have a letter or a digit"), (" -Do- ", "must be a name, and not -do-"))
+
+  // The second row is refused whether or not it's in the period.
+  date = each("2026-01-01", "2027-01-01", "2027-02-01")
+  days = "--from 2027-01-01 --to 2027-01-10"
+  with_tool(() => {
+    write_file("lost.csv", "{header}2027-01-01,Asha,10,4.1,29.5\n{date},{name},10,4.1,29.5\n")
+    expect run_command("pay chart.csv lost.csv {days}")
+      == refusal("lost.csv: farmer: {problem}, on line 3")
+
+    write_file("dues.csv", "{dues_header}2027-01-01,Asha,Feed,100\n{date},{name},Vet,60\n")
+    for command in dues_commands {
+      expect run_command("{command} dues.csv {days}")
+        == refusal("dues.csv: farmer: {problem}, on line 3")
+    }
+  })
+}
+
 test "a bad or repeated share is refused" with scenarios {
   (share, problem) = each(
     ("101", "--recover: must be a whole number from 0 to 100"),
