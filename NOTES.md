@@ -57,7 +57,9 @@
 - A farmer is known by name alone, whatever its case, the spaces around it, or the kind and number
   of spaces between its words. Invisible characters are ignored, and can't be a whole name, but a
   joiner beside a virama is part of the spelling. Two farmers with one name need a member number in
-  the name. A ditto mark is taken for a name.
+  the name.
+- A farmer's name needs a letter that can be seen, or a decimal digit, so `½` or a vowel sign alone
+  isn't enough. It matches `-do-` as it would another farmer's name, so `- do -` is a name.
 - With no `--from` or `--to`, the whole file of deliveries is one pay period. A delivery outside the
   period is checked but not priced, so its amount can't be too large.
 - `payout`, `carry` and `statements --dues` all refuse a payday whose total Owed is too large to

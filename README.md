@@ -141,6 +141,10 @@ All four are CSV, and sample/ has one of each.
 - **Dues** have a `date`, a `farmer`, an `item` that isn't blank, and an `amount` in rupees that's
   above zero. Farmers' names match as they do in deliveries.
 
+**A farmer's name** must have a letter or a digit, of any script, and can't be `-do-`, whatever its
+case. Otherwise all the names that a spreadsheet has saved as `???` would be one farmer. Such a row
+is refused in deliveries and dues, whatever its date. Items and terms' names have no such rule.
+
 **A row is one line** in deliveries, terms and dues, since otherwise two ditto marks (`"`) would join
 the rows between them. A line break (LF or CR) in any cell is refused, even in a heading or an extra
 column, and the error gives the line where that row starts. So a note, a name or an item of several
@@ -161,6 +165,7 @@ nothing.
   settling a period again from its own carried file recovers a second share.
 - Farmers are known by name alone, even if another column tells them apart. Two with one name need a
   member number in the name, as in `Ram 12` and `Ram 31`.
+- Ditto words other than `-do-`, such as `do` and `same`, are taken for names.
 - The chart's corner is only a label, and fat always runs down the side. A chart with fat across the
   top is misread, whatever its corner says.
 
@@ -168,7 +173,7 @@ nothing.
 These hold for every chart, set of terms and list of deliveries or dues, in a run that finishes.
 They rely on four jobs that are only tested:
 - reading the deliveries, terms, dues and options, with nothing lost or misread
-- deciding which names are the same, or blank
+- deciding which names are the same, or can't be used
 - working out SNF and the old amounts, in Python
 - passing each step's result to the next, and printing the tables and the carried dues
 
@@ -254,7 +259,7 @@ They rely on four jobs that are only tested:
 - Reading `--from`, `--to`, `--recover` and `--spare`, and refusing bad options.
 - That each line of the deliveries, terms and dues is read as its own row, or the file is refused.
   That's tried on every mix of up to seven letters, commas, quotes and line breaks.
-- Refusing an extra column of litres.
+- Refusing an extra column of litres, and a farmer's name that's `-do-` or has no letter or digit.
 - Refusing a chart whose rows stray quotes have joined.
 - The order of the farmers, and the code in main that opens the files, passes each step's result to
   the next, prints and exits.

@@ -1,7 +1,7 @@
 // Reads the register of deliveries, and has the older module estimate each one's solids.
 import csv
 import time
-import ./names { Name }
+import ./names { FarmerName }
 import ./old_module { BadAnswer, OldModule, Sample }
 import ./records
 import ./units { Entry, Litres, Milk, Reading, is_same_number, to_percent }
@@ -12,7 +12,7 @@ type Fat = Entry where 0 <= it <= 15, "must be a percentage from 0 to 15"
 // The corrected lactometer reading. 28.0 means a density of 1.028.
 pub type Clr = Entry where it >= 0, "can't be negative", it <= 40, "can't be above 40"
 
-data Row { date: time.Date, farmer: Name, litres: Litres, fat: Fat, clr: Clr }
+data Row { date: time.Date, farmer: FarmerName, litres: Litres, fat: Fat, clr: Clr }
 Row is csv.Csv
 
 // `farmer_key` is the same for every way of typing the farmer's name.

@@ -1,13 +1,13 @@
 // What farmers owe the center, such as feed bills and advances.
 import csv
 import time
-import ./names { Name }
+import ./names { FarmerName, Name }
 import ./records
 import ./units { Rupees }
 
 pub type Amount = Rupees where it > 0, "must be above 0"
 
-data Row { date: time.Date, farmer: Name, item: Name, amount: Amount }
+data Row { date: time.Date, farmer: FarmerName, item: Name, amount: Amount }
 Row is csv.Csv
 
 // `line` is its place in the file, and `farmer_key` is the same as on the farmer's deliveries.

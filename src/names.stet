@@ -1,11 +1,24 @@
 // Decides which names are one farmer's. Pasted text carries characters that can't be seen, and they
-// mustn't split a farmer into two who look alike. Terms' names and dues' items follow the same
-// rules.
+// mustn't split a farmer into two who look alike. Terms' names are compared in the same way.
 import unicode
 
 pub type Name = Text where it.chars.any(c => is_visible(c)), "can't be blank"
 
+// A spreadsheet may save any name as ???, and a clerk may write -do- for any. Neither says who the
+// farmer is.
+pub type FarmerName = Name
+  where it.chars.any(c => is_letter_or_digit(c)), "must have a letter or a digit",
+    not is_ditto(it), "must be a name, and not -do-"
+
 fn is_visible(c: Char) -> Bool { not c.is_space() and not unicode.is_default_ignorable(c) }
+
+// Unicode counts a few invisible fillers as letters, but `tidied` drops them.
+fn is_letter_or_digit(c: Char) -> Bool {
+  (unicode.is_letter(c) or unicode.is_digit(c)) and is_visible(c)
+}
+
+// Looking for a hyphen first saves working out a second key for most names.
+fn is_ditto(name: Str) -> Bool { name.has('-') and key(name) == "-do-" }
 
 // Joiners have no shape of their own, but they can change that of the letters beside them.
 fn is_joiner(c: Char) -> Bool { c is '\u{200c}' | '\u{200d}' }
