@@ -551,6 +551,37 @@ test "a payout has pay's notes, shows up a mistyped name, and leaves out later d
   })
 }
 
+test "a wrong year doesn't hide a delivery or a due" with scenarios {
+  register = """
+    date,farmer,litres,fat,clr,rate per litre
+    2027-01-01,Asha,10,4.1,29.5,34
+    2026-01-02,Asha,10,4.1,29.5,34
+    2027-01-12,Asha,10,4.1,29.5,34
+    2027-01-10,12,10,4.5,29,
+    2027-01-11,Ravi,10,4.1,29.5,"34, ""old\"""
+    """
+  rows = "2026-12-20,Asha,Feed,100\n2072-01-01,Asha,Vet,60\n2027-01-10,12,-do-,20\n"
+  stdout = """
+    Farmer  Earned    Owed  Recovered  To pay  Still owed
+    Asha    340.00  100.00     100.00  240.00        0.00
+    12      352.00   20.00      20.00  332.00        0.00
+    Total   692.00  120.00     120.00  572.00        0.00
+
+    Repaired cells add Rs 352.00 to the new total, on 1 delivery. Run audit to see them.
+
+    Left out 1 delivery before the period, the earliest dated 2026-01-02.
+    Left out 2 deliveries after the period, the latest dated 2027-01-12.
+    Left out 1 due after the period, the latest dated 2072-01-01.
+
+    """
+  with_tool(() => {
+    write_file("milk.csv", register)
+    write_file("dues.csv", "{dues_header}{rows}")
+    expect run_command("payout chart.csv milk.csv dues.csv --from 2027-01-01 --to 2027-01-10")
+      == CommandResult { stdout }
+  })
+}
+
 test "those who only owe are ordered and spelled by their first owed rows" with scenarios {
   rows = """
     2027-01-10,OM,Feed,1
