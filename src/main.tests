@@ -582,6 +582,64 @@ test "a wrong year doesn't hide a delivery or a due" with scenarios {
   })
 }
 
+// There are few of these, so that rows often share a day, or are on the period's first or last.
+type Day = Int where 1 <= it <= 5
+
+// The line that these days call for, if there are any.
+fn left_out_line(days: [Day], one: Str, many: Str, side: Str) -> Text {
+  if days.is_empty() { return "" }
+  in_order = days.sorted()
+  (end, day) = if side == "before" {
+    ("earliest", in_order[0])
+  } else {
+    ("latest", in_order[days.size - 1])
+  }
+
+  noun = if days.size == 1 { one } else { many }
+  "Left out {days.size} {noun} {side} the period, the {end} dated 2027-01-0{day}.\n"
+}
+
+test "every row is in the table or is counted below it" (
+  delivered: List<Day>,
+  billed: List<Day>,
+  start: Day?,
+  end: Day?,
+) with scenarios {
+  first = start else 1
+  last = max(first, end else 5)
+  var options = ""
+  if start is not none { options.add(" --from 2027-01-0{first}") }
+  if end is not none { options.add(" --to 2027-01-0{last}") }
+
+  early = delivered.filter(day => day < first)
+  late = delivered.filter(day => day > last)
+  not_owed = billed.filter(day => day > last)
+  milk_lines = left_out_line(early, "delivery", "deliveries", "before")
+    + left_out_line(late, "delivery", "deliveries", "after")
+  dues_line = left_out_line(not_owed, "due", "dues", "after")
+
+  with_tool(() => {
+    // Each delivery is one litre and each due one rupee, so the totals count the rows.
+    write_file("milk.csv", header + delivered.map(day => "2027-01-0{day},A,1,4,30\n").join(""))
+    write_file("dues.csv", dues_header + billed.map(day => "2027-01-0{day},A,Feed,1\n").join(""))
+
+    paid = run_command("pay small.csv milk.csv{options}").stdout
+    expect total_and_ending(paid, 1) == ("{delivered.size - early.size - late.size}.00", milk_lines)
+
+    settled = run_command("payout small.csv milk.csv dues.csv{options}").stdout
+    expect total_and_ending(settled, 2)
+      == ("{billed.size - not_owed.size}.00", milk_lines + dues_line)
+  })
+}
+
+// One cell of a table's last row, and whatever follows the blank line below it.
+fn total_and_ending(stdout: Str, column: Size) -> (Text, Text) {
+  (table, ending) = stdout.cut_text("\n\n")
+  expect ending != ""
+  cell = table.lines().last()?.words().get(column) else panic("there's a row of totals")
+  (cell, ending else "")
+}
+
 test "those who only owe are ordered and spelled by their first owed rows" with scenarios {
   rows = """
     2027-01-10,OM,Feed,1

@@ -121,6 +121,13 @@ def repair_notice(rows, unrepaired):
     return f"Repaired cells add Rs {cost} to the new total, on {count:,} deliveries. Run audit to see them.\n"
 
 
+def left_out_line(days, one, many, side):
+    if not days:
+        return ""
+    end = f"earliest dated {min(days)}" if side == "before" else f"latest dated {max(days)}"
+    return f"Left out {len(days):,} {one if len(days) == 1 else many} {side} the period, the {end}.\n"
+
+
 def run(*arguments, exit_code=0):
     result = subprocess.run([os.environ["PROGRAM"], *arguments], capture_output=True, text=True)
     assert result.returncode == exit_code, result.stderr
@@ -249,11 +256,16 @@ def check_payday(dues, first, last, share, spare=None):
     given = ["chart.csv", "milk.csv", "--terms", "terms.csv", "--from", first, "--to", last, "--recover", str(share)]
     if spare is not None:
         given += ["--spare", show(spare)]
-    printed, notice = run("payout", *given, "dues.csv").split("\n\n")
+    printed, notice = run("payout", *given, "dues.csv").split("\n\n", 1)
     assert [line.split(maxsplit=6) for line in printed.splitlines()[1:]] == table
 
     paid, unrepaired = ([row for row in rows if first <= row[0] <= last] for rows in (all_rows, unrepaired_rows))
-    assert notice == repair_notice(paid, unrepaired)
+    left_out = (
+        left_out_line([row[0] for row in all_rows if row[0] < first], "delivery", "deliveries", "before")
+        + left_out_line([row[0] for row in all_rows if row[0] > last], "delivery", "deliveries", "after")
+        + left_out_line([day for day, *_ in dues if day > last], "due", "dues", "after")
+    )
+    assert notice == repair_notice(paid, unrepaired) + "\n" + left_out
 
     pages = run("statements", *given, "--dues", "dues.csv").split("\n\n")
     assert [page.split("\nTotal ")[1].splitlines()[1:] for page in pages] == endings
