@@ -37,6 +37,7 @@
     break never gets that far.
 21. Every line that isn't blank or the headings is read as its own delivery, due or term, or the
     file is refused.
+22. `pay` and `payout` count every row that the period leaves out.
 
 ## Other rules
 - SNF is estimated by Richmond's formula, `CLR / 4 + 0.21 × fat + 0.36`, from a lactometer reading

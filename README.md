@@ -49,6 +49,10 @@ Python module's answer can't be used. If that module raises an exception, it exi
 Every command that reads deliveries takes `--from DATE` and `--to DATE`, each optional and
 inclusive. Deliveries outside the period are still checked, but aren't paid.
 
+So that a wrong year can't hide a row, `pay` and `payout` end by counting the deliveries before the
+period, with the earliest date, and those after it, with the latest. `payout` also counts the dues
+after it. A line with nothing to count is left off, and `statements` and `carry` have none.
+
 `payout` recovers what each farmer owes, oldest first, up to half of the period's New Rs, rounded
 down to the paisa. `--recover PERCENT` sets another share, from 0 to 100. A due is owed unless it's
 dated after `--to`. `carry` prints the dues for the next payday, so give it the same files and
@@ -65,6 +69,9 @@ options. The sample has only two days, so here each is a payday.
     Total         1123.76  475.00     109.52  1014.24      365.48
 
     Repaired cells add Rs 151.51 to the new total, on 1 delivery. Run audit to see them.
+
+    Left out 4 deliveries after the period, the latest dated 2027-01-02.
+    Left out 1 due after the period, the latest dated 2027-01-02.
 
     $ tmp/main carry $milk sample/dues.csv --from 2027-01-01 --to 2027-01-01 > tmp/dues-2.csv
     $ cat tmp/dues-2.csv
@@ -89,6 +96,8 @@ Add any new bills to the carried file, and settle the second payday from it.
 
     Repaired cells add Rs 29.80 to the new total, on 2 deliveries. Run audit to see them.
 
+    Left out 4 deliveries before the period, the earliest dated 2027-01-01.
+
     $ tmp/main carry $milk tmp/dues-2.csv --from 2027-01-02 --to 2027-01-02 > tmp/dues-3.csv
 
 Check each row that says "no deliveries", since its name may be mistyped. `statements --dues FILE`
@@ -110,6 +119,9 @@ farmer as "spared", if the farmer has deliveries and owes something.
     Total         1123.76  475.00       0.00  1123.76      475.00
 
     Repaired cells add Rs 151.51 to the new total, on 1 delivery. Run audit to see them.
+
+    Left out 4 deliveries after the period, the latest dated 2027-01-02.
+    Left out 1 due after the period, the latest dated 2027-01-02.
 
 Farmers who earn more go on repaying, oldest due first and within the share, but **are never left
 with less than the spared amount.** Otherwise better milk could mean less to take home. With
@@ -163,6 +175,7 @@ nothing.
   lost decimal point in one of them isn't refused.
 - The program keeps no record of past paydays. Periods that overlap pay for the same milk twice, and
   settling a period again from its own carried file recovers a second share.
+- Without `--to`, even a due that's dated in the future is owed.
 - Farmers are known by name alone, even if another column tells them apart. Two with one name need a
   member number in the name, as in `Ram 12` and `Ram 31`.
 - Ditto words other than `-do-`, such as `do` and `same`, are taken for names.

@@ -99,21 +99,20 @@ fn read_terms(named: cli.File?) -> List<Term> {
   terms.read(text) catch e { fail BadInput { message: "{file}: {e}" } }
 }
 
-// Every row is checked, but only the period's are returned.
-fn read_deliveries(files: Files) -> List<Delivery> {
-  text = read_text(files.deliveries)
-  register = deliveries.read(text) catch e {
+// Every row is checked, whatever the period.
+fn read_deliveries(file: cli.File) -> List<Delivery> {
+  text = read_text(file)
+  deliveries.read(text) catch e {
     if e is BadAnswer(answer) { fail answer }
-    fail BadInput { message: "{files.deliveries}: {e}" }
+    fail BadInput { message: "{file}: {e}" }
   }
-
-  files.period().select(register)
 }
 
 fn read_payroll(prices: Chart, center_terms: [Term], files: Files) -> Payroll {
   proved require have_own_names(center_terms)
 
-  payroll.gather(payroll.price_lines(prices, center_terms, read_deliveries(files)))
+  register = files.period().select(read_deliveries(files.deliveries))
+  payroll.gather(payroll.price_lines(prices, center_terms, register))
 }
 
 fn read_dues(file: cli.File) -> List<Due> {
@@ -140,26 +139,33 @@ fn repair_outcome(prices: Chart) -> Outcome {
   Outcome { output: chart_file.write(repair.repaired(prices)) }
 }
 
-fn pay_outcome(prices: Chart, center_terms: [Term], take register: List<Delivery>) -> Outcome {
+fn pay_outcome(
+  prices: Chart,
+  center_terms: [Term],
+  take register: List<Delivery>,
+  days: Period,
+) -> Outcome {
   proved require have_own_names(center_terms)
-  spec count = repair_cost.deliveries_raised(prices, old register)
-  spec paise = repair_cost.paise_added(prices, center_terms, old register)
+  spec count = repair_cost.deliveries_raised(prices, days.select(old register))
+  spec paise = repair_cost.paise_added(prices, center_terms, days.select(old register))
 
-  // The table stands alone unless a delivery is paid from a repaired cell. Then the cost follows.
+  // The cost follows the table if a delivery is paid from a repaired cell. What's left out is last.
   claim if succeeds {
     cost = Rupees.units(paise)
     counted = count.with_noun("delivery", "deliveries")
     notice = "Repaired cells add Rs {cost} to the new total, on {counted}. Run audit to see them."
+    ending = report.left_out_notice(days.left_out(old register, []))
     any report.summary(_) returned summary {
-      result.output == if count == 0 { summary } else { "{summary}\n{notice}\n" }
+      result.output == (if count == 0 { summary } else { "{summary}\n{notice}\n" }) + ending
     }
   }
 
   // A repair is never shown as a saving.
   claim if succeeds { paise >= 0 }
 
-  (priced, added) = payroll_with_cost(prices, center_terms, register)
-  Outcome { output: report.summary(priced) + report.repair_notice(added) }
+  left_out = report.left_out_notice(days.left_out(register, []))
+  (priced, added) = payroll_with_cost(prices, center_terms, days.select(register))
+  Outcome { output: report.summary(priced) + report.repair_notice(added) + left_out }
 }
 
 fn payout_outcome(
@@ -171,22 +177,26 @@ fn payout_outcome(
   policy: Policy,
 ) -> Outcome {
   proved require have_own_names(center_terms)
-  spec count = repair_cost.deliveries_raised(prices, old register)
-  spec paise = repair_cost.paise_added(prices, center_terms, old register)
+  spec count = repair_cost.deliveries_raised(prices, days.select(old register))
+  spec paise = repair_cost.paise_added(prices, center_terms, days.select(old register))
 
-  // As with `pay`, nothing is paid from a repaired cell without a word.
+  // As with `pay`, nothing is paid from a repaired cell, or left out, without a word.
   claim if succeeds {
     cost = Rupees.units(paise)
     counted = count.with_noun("delivery", "deliveries")
     notice = "Repaired cells add Rs {cost} to the new total, on {counted}. Run audit to see them."
+    ending = report.left_out_notice(days.left_out(old register, given))
     paise >= 0 and any report.payout(_, _, _) returned table {
-      result.output == if count == 0 { table } else { "{table}\n{notice}\n" }
+      result.output == (if count == 0 { table } else { "{table}\n{notice}\n" }) + ending
     }
   }
 
-  (priced, added) = payroll_with_cost(prices, center_terms, register)
+  left_out = report.left_out_notice(days.left_out(register, given))
+  (priced, added) = payroll_with_cost(prices, center_terms, days.select(register))
   settled = payday.settle(priced.statements, given, days, policy)
-  Outcome { output: report.payout(priced, settled, policy) + report.repair_notice(added) }
+  Outcome {
+    output: report.payout(priced, settled, policy) + report.repair_notice(added) + left_out,
+  }
 }
 
 fn payroll_with_cost(
@@ -206,8 +216,12 @@ fn run(command: Command) -> Outcome {
   match command {
     :audit(chart) => audit_outcome(read_chart(chart))
     :repair(chart) => repair_outcome(read_chart(chart))
-    :pay(files) =>
-      pay_outcome(read_chart(files.chart), read_terms(files.terms), read_deliveries(files))
+    :pay(files) => pay_outcome(
+      read_chart(files.chart),
+      read_terms(files.terms),
+      read_deliveries(files.deliveries),
+      files.period(),
+    )
     :statements(files, ledger) => {
       prices = read_chart(files.chart)
       center_terms = read_terms(files.terms)
@@ -220,7 +234,7 @@ fn run(command: Command) -> Outcome {
     :payout(files, ledger) => payout_outcome(
       read_chart(files.chart),
       read_terms(files.terms),
-      read_deliveries(files),
+      read_deliveries(files.deliveries),
       read_dues(ledger.dues),
       files.period(),
       ledger.policy(),

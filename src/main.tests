@@ -450,6 +450,8 @@ test "a period of one day pays for that day alone" with scenarios {
 
     Repaired cells add Rs 29.80 to the new total, on 2 deliveries. Run audit to see them.
 
+    Left out 4 deliveries before the period, the earliest dated 2027-01-01.
+
     """
   with_tool(() => {
     expect run_command("pay chart.csv milk.csv --from 2027-01-02 --to 2027-01-02 --terms terms.csv")
@@ -457,19 +459,32 @@ test "a period of one day pays for that day alone" with scenarios {
   })
 }
 
-test "a period gives the same answer as a register that's cut by hand" with scenarios {
-  command = each("pay", "statements")
-  (options, start, end) = each(
-    ("--from 2027-01-01", 1, 7),
-    ("--to 2027-01-10", 0, 4),
-    ("--from 2027-01-10 --to 2027-01-20", 2, 6),
-    ("--from 2027-01-02 --to 2027-01-09", 0, 0),
-    ("--from 0000-01-01 --to 9999-12-31", 0, 7),
+test "a period gives the same figures as a register that's cut by hand" with scenarios {
+  before = "before the period, the earliest dated 2026-12-31.\n"
+  after = "after the period, the latest dated 2027-01-21.\n"
+  (options, start, end, ending) = each(
+    ("--from 2027-01-01", 1, 7, "\nLeft out 1 delivery {before}"),
+    ("--to 2027-01-10", 0, 4, "\nLeft out 3 deliveries {after}"),
+    (
+      "--from 2027-01-10 --to 2027-01-20",
+      2,
+      6,
+      "\nLeft out 2 deliveries {before}Left out 1 delivery {after}",
+    ),
+    (
+      "--from 2027-01-02 --to 2027-01-09",
+      0,
+      0,
+      "\nLeft out 2 deliveries {before}Left out 5 deliveries {after}",
+    ),
+    ("--from 0000-01-01 --to 9999-12-31", 0, 7, ""),
   )
   with_tool(() => {
     write_file("cut.csv", header + three_weeks.lines()[1..][start..end].join("\n"))
-    stdout = run_command("{command} small.csv cut.csv").stdout
-    expect run_command("{command} small.csv whole.csv {options}") == CommandResult { stdout }
+    expect run_command("pay small.csv whole.csv {options}")
+      == CommandResult { stdout: run_command("pay small.csv cut.csv").stdout + ending }
+    expect run_command("statements small.csv whole.csv {options}")
+      == CommandResult { stdout: run_command("statements small.csv cut.csv").stdout }
   })
 }
 
@@ -542,6 +557,8 @@ test "a payout has pay's notes, shows up a mistyped name, and leaves out later d
     Total         1889.36  1450.00     342.92  1546.44     1107.08
 
     Repaired cells add Rs 181.31 to the new total, on 3 deliveries. Run audit to see them.
+
+    Left out 2 dues after the period, the latest dated 2027-01-11.
 
     """
   with_tool(() => {
@@ -653,6 +670,10 @@ test "those who only owe are ordered and spelled by their first owed rows" with 
     Om        0.00  12.00       0.00    0.00       12.00  no deliveries
     Total     0.00  14.00       0.00    0.00       14.00
 
+    Left out 2 deliveries before the period, the earliest dated 2026-12-31.
+    Left out 5 deliveries after the period, the latest dated 2027-01-21.
+    Left out 1 due after the period, the latest dated 2027-01-10.
+
     """
   with_tool(() => {
     write_file("dues.csv", "{dues_header}{rows}")
@@ -677,6 +698,9 @@ test "what's carried from one payday is recovered on the next" with scenarios {
     Ravi    186.00   69.13      69.13  116.87        0.00
     Om        0.00   75.00       0.00    0.00       75.00  no deliveries
     Total   458.00  374.13     286.73  171.27       87.40
+
+    Left out 4 deliveries before the period, the earliest dated 2026-12-31.
+    Left out 1 delivery after the period, the latest dated 2027-01-21.
 
     """
   with_tool(() => {
@@ -890,6 +914,9 @@ test "sparing goes by the whole period's earnings, and the dues are carried whol
     Ganesh   34.00   10.00       0.00   34.00       10.00  no rate for 1 delivery, spared
     Om        0.00   75.00       0.00    0.00       75.00  no deliveries
     Total   782.00  945.00     255.00  527.00      690.00
+
+    Left out 1 delivery after the period, the latest dated 2027-01-11.
+    Left out 1 due after the period, the latest dated 2027-01-12.
 
     """
   carried = """

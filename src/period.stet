@@ -2,6 +2,7 @@
 import time
 import ./chart { Chart }
 import ./deliveries { Delivery }
+import ./dues { Due }
 import ./pricing
 import ./terms { Term }
 
@@ -22,6 +23,17 @@ pub fn Period.select(self, take register: List<Delivery>) -> List<Delivery> {
 
   register.retain(delivery => not @starts_after(delivery.date) and not @ends_before(delivery.date))
   register
+}
+
+// The date of each row that isn't paid or owed. A due from before the period is still owed.
+pub data LeftOut { early: List<time.Date>, late: List<time.Date>, late_dues: List<time.Date> }
+
+pub fn Period.left_out(self, register: [Delivery], given: [Due]) -> LeftOut {
+  LeftOut {
+    early: register.map(delivery => delivery.date).filter(date => @starts_after(date)),
+    late: register.map(delivery => delivery.date).filter(date => @ends_before(date)),
+    late_dues: given.map(due => due.date).filter(date => @ends_before(date)),
+  }
 }
 
 spec fn paise_earned(prices: Chart, terms: [Term], farmer_key: Text, register: [Delivery]) -> Int {

@@ -4,6 +4,7 @@ import ./account { Account, Balance, Policy }
 import ./chart { Chart }
 import ./payday { Payday }
 import ./payroll { Line, Payroll, Statement, Totals }
+import ./period { LeftOut }
 import ./repair_cost { RepairCost }
 import ./terms { Term }
 import ./units { Rupees, show_reading }
@@ -40,6 +41,27 @@ pub fn repair_notice(cost: RepairCost) -> Text {
   if cost.deliveries == 0 { return "" }
   count = cost.deliveries.with_noun("delivery", "deliveries")
   "\nRepaired cells add Rs {cost.amount} to the new total, on {count}. Run audit to see them.\n"
+}
+
+// Ends the summary or the payout. It gives the farthest dates, since those show up a wrong year.
+pub fn left_out_notice(left_out: LeftOut) -> Text {
+  var lines = ""
+  if left_out.early.min() is some(date) {
+    count = left_out.early.size.with_noun("delivery", "deliveries")
+    lines.add("Left out {count} before the period, the earliest dated {date}.\n")
+  }
+
+  if left_out.late.max() is some(date) {
+    count = left_out.late.size.with_noun("delivery", "deliveries")
+    lines.add("Left out {count} after the period, the latest dated {date}.\n")
+  }
+
+  if left_out.late_dues.max() is some(date) {
+    count = left_out.late_dues.size.with_noun("due")
+    lines.add("Left out {count} after the period, the latest dated {date}.\n")
+  }
+
+  if lines.is_empty() { "" } else { "\n{lines}" }
 }
 
 // Read as a number, the cell is exactly this figure.
