@@ -938,6 +938,32 @@ test "sparing goes by the whole period's earnings, and the dues are carried whol
   })
 }
 
+test "a name's apostrophe or final non-joiner doesn't split a farmer" with scenarios {
+  register = """
+    2027-01-01,ರಮೇಶ್,5,4.1,29.5
+    2027-01-02,ರಮೇಶ್\u{200c},5,4.1,29.5
+    2027-01-01,D'Souza,20,4.1,29.5
+    2027-01-01,രാമന്\u{200d},20,4.1,29.5
+    """
+  rows = """
+    2027-01-01,ರಮೇಶ್\u{200c},Feed,400
+    2027-01-01,D’Souza,Feed,500
+    2027-01-01,രാമന്,Feed,75
+    """
+  stdout = """
+    date,farmer,item,amount
+    2027-01-01,ರಮೇಶ್\u{200c},Feed,260.00
+    2027-01-01,D’Souza,Feed,160.00
+    2027-01-01,രാമന്,Feed,75.00
+
+    """
+  with_tool(() => {
+    write_file("milk.csv", "{header}{register}")
+    write_file("dues.csv", "{dues_header}{rows}")
+    expect run_command("carry chart.csv milk.csv dues.csv --spare 200") == CommandResult { stdout }
+  })
+}
+
 test "sparing goes by what's earned after the terms, whatever the share" with scenarios {
   stdout = """
     Farmer   Earned     Owed  Recovered  To pay  Still owed
