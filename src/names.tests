@@ -70,3 +70,56 @@ test "items and terms may be called anything that can be seen" {
   expect dues.read("date,farmer,item,amount\n2027-01-01,A,{name},1")[0].item == name
   expect terms.read("name,kind,per_litre,measure,threshold\n{name},deduction,1,,")[0].name == name
 }
+
+// Every way to go on with a name, in at most this many characters.
+fn endings(max_size: Size) -> List<Text> {
+  if max_size == 0 { return [""] }
+  rests = endings(max_size - 1)
+  pieces = ["ಶ", "\u{ccd}", "\u{200c}", "\u{200d}", "\u{200b}", " ", "\u{a0}", "'", "’"]
+  [""] + pieces.flat_map(first => rests.map(rest => first + rest))
+}
+
+test "neither the kind of apostrophe nor a non-joiner that ends a word splits a farmer" {
+  var typed = List<Text>(), retyped = List<Text>()
+  for ending in endings(4) {
+    typed.push("ರ{ending}")
+    retyped.push("ರ{ending.replace("’", "'")}")
+    for at in unicode.char_indices(ending).map(((at, _)) => at) + [ending.size] {
+      (rest_of_word, _) = ending[at..].replace("\u{a0}", " ").cut(' ')
+      if not rest_of_word.is_blank() { continue }
+      typed.push("ರ{ending}")
+      retyped.push("ರ{ending[..at]}\u{200c}{ending[at..]}")
+    }
+  }
+
+  keys = in_deliveries(typed)
+  for others in [in_deliveries(retyped), in_dues(retyped)] {
+    for at, name in retyped { expect (name, others[at]) == (name, keys[at]) }
+  }
+}
+
+test "nor do they let a term be charged twice" {
+  (first, second) = each(("Farmer's fund", "Farmer’s fund"), ("ಸೆಸ್ 1", "ಸೆಸ್\u{200c} 1"))
+  rows = "{first},deduction,1,,\n{second},deduction,1,,"
+  expect terms.read("name,kind,per_litre,measure,threshold\n{rows}") fails terms.InvalidTerm {
+    line: 3,
+    problem: :repeated_name,
+  }
+}
+
+test "other joiners beside a virama, and other marks like an apostrophe, still tell names apart" {
+  spellings: List<Text> = [
+    "ರಾಜ್ಕುಮಾರ್",
+    "ರಾಜ್\u{200c}ಕುಮಾರ್",
+    "ರಾಜ್\u{200d}ಕುಮಾರ್",
+    "ರಾಜ್ಕುಮಾರ್\u{200d}",
+    "ರಾಜ್ಕುಮಾರ್.",
+    "ರಾಜ್ಕುಮಾರ್\u{200c}\u{200b}.",
+    "DSouza",
+    "D'Souza",
+    "D‘Souza",
+    "D\u{2bc}Souza",
+    "D`Souza",
+  ]
+  expect Set.of(in_deliveries(spellings)).size == spellings.size
+}
