@@ -57,8 +57,8 @@
   two. A delivery is refused if its fat and estimated SNF come to more than 100%.
 - A farmer is known by name alone, whatever its case, the spaces around it, or the kind and number
   of spaces between its words. Invisible characters are ignored, and can't be a whole name, but a
-  joiner beside a virama is part of the spelling. Two farmers with one name need a member number in
-  the name.
+  joiner beside a virama is part of the spelling, unless it's a U+200C that ends its word. That one
+  is as if it weren't there, so a U+200D after it is still beside the virama.
 - A farmer's name needs a letter that can be seen, or a decimal digit, so `½` or a vowel sign alone
   isn't enough. It matches `-do-` as it would another farmer's name, so `- do -` is a name.
 - With no `--from` or `--to`, the whole file of deliveries is one pay period. A delivery outside the

@@ -148,14 +148,18 @@ All four are CSV, and sample/ has one of each.
 - **Terms** are optional. Each has a `name`, a `kind` (incentive or deduction) and rupees
   `per_litre`. With a `measure` (fat, snf or litres) and a `threshold`, an incentive applies from
   the threshold up, and a deduction below it. With both cells empty, it always applies. A term is
-  refused if its name is blank or the same as an earlier one's. As with farmers' names, case, extra
-  spaces and invisible characters don't count.
+  refused if its name is blank or the same as an earlier one's.
 - **Dues** have a `date`, a `farmer`, an `item` that isn't blank, and an `amount` in rupees that's
   above zero. Farmers' names match as they do in deliveries.
 
 **A farmer's name** must have a letter or a digit, of any script, and can't be `-do-`, whatever its
 case. Otherwise all the names that a spreadsheet has saved as `???` would be one farmer. Such a row
 is refused in deliveries and dues, whatever its date. Items and terms' names have no such rule.
+
+**Names match** whatever their case, extra spaces or invisible characters, and `’` (U+2019) matches
+`'`. A joiner (U+200C or U+200D) beside a virama is part of the spelling, but U+200C is ignored if no
+visible character follows it in its word. This goes for terms' names too, and doesn't change how a
+name is printed.
 
 **A row is one line** in deliveries, terms and dues, since otherwise two ditto marks (`"`) would join
 the rows between them. A line break (LF or CR) in any cell is refused, even in a heading or an extra
@@ -178,6 +182,7 @@ nothing.
 - Without `--to`, even a due that's dated in the future is owed.
 - Farmers are known by name alone, even if another column tells them apart. Two with one name need a
   member number in the name, as in `Ram 12` and `Ram 31`.
+- Other names that look alike are different farmers, as `Ram 12` and `Ram १२` are.
 - Ditto words other than `-do-`, such as `do` and `same`, are taken for names.
 - The chart's corner is only a label, and fat always runs down the side. A chart with fat across the
   top is misread, whatever its corner says.

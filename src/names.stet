@@ -39,14 +39,27 @@ pub fn tidied(name: Str) -> Text {
 
 // Two names are one farmer's if they have the same key.
 pub fn key(name: Str) -> Text {
-  chars = tidied(name).char_list()
+  chars = without_final_non_joiners(tidied(name))
   var spelling = ""
   for at, c in chars {
     // Only beside a virama does a joiner spell a different word.
-    if not is_joiner(c) or is_beside_virama(chars, at) { spelling.push_char(c) }
+    if is_joiner(c) and not is_beside_virama(chars, at) { continue }
+    spelling.push_char(if c == '’' { '\'' } else { c })
   }
 
   unicode.name_key(unicode.words(spelling).join(" "))
+}
+
+// U+200C keeps a letter from joining the next, so it changes nothing at the end of a word.
+fn without_final_non_joiners(name: Str) -> List<Char> {
+  var chars = List<Char>(), is_followed = false
+  for c in reverse name.char_list() {
+    if is_visible(c) { is_followed = true } else if c.is_space() { is_followed = false }
+    if is_followed or c != '\u{200c}' { chars.push(c) }
+  }
+
+  chars.reverse()
+  chars
 }
 
 fn is_beside_virama(chars: [Char], at: Size) -> Bool {

@@ -83,8 +83,14 @@ test "no letter, sign or digit is ignored, so that two farmers are paid as one" 
 }
 
 test "a joiner beside a virama changes the spelling, and so the farmer" {
-  (before, after) = each(("दर्", "या"), ("രാമന്", ""), ("র", "\u{09cd}যাম"))
+  (before, after) = each(("दर्", "या"), ("র", "\u{09cd}যাম"))
   expect farmer_count(["", "\u{200c}", "\u{200d}"].map(joiner => "{before}{joiner}{after}")) == 3
+}
+
+test "at the end of a word only U+200D does, and the name is printed as it was first written" {
+  rows = ["\u{200c}", "", "\u{200d}"].map(joiner => "2027-01-01,രാമന്{joiner},1,4,28\n").join("")
+  expect payroll_for(rows).statements.map(each => "{each.farmer()} {each.totals.litres}")
+    == ["രാമന്\u{200c} 2.00", "രാമന്\u{200d} 1.00"]
 }
 
 test "farmers whose names differ are never paid as one" {
