@@ -243,6 +243,9 @@ They rely on four jobs that are only tested:
 **A payday**
 - A period has just the deliveries from its first day to its last, in their order. Two periods that
   meet end to end earn a farmer exactly what the whole span does.
+- Each delivery is in the period, or is listed once as left out, on the right side of it. Each due
+  is owed, or is listed too. `pay` and `payout` end with the notice that's made from those lists,
+  which is empty only if they are. Its words, counts and dates are only tested.
 - Each farmer who has a statement or owes something is settled once, against all of that farmer's
   owed dues and no others. Earned is the statement's New Rs, or nothing without one.
 - Recovered is the least of three amounts: what's owed, the share of Earned (rounded down), and

@@ -29,6 +29,19 @@ pub fn Period.select(self, take register: List<Delivery>) -> List<Delivery> {
 pub data LeftOut { early: List<time.Date>, late: List<time.Date>, late_dues: List<time.Date> }
 
 pub fn Period.left_out(self, register: [Delivery], given: [Due]) -> LeftOut {
+  spec days = register.map(delivery => delivery.date)
+  claim result.early == days.filter(date => date < (@from else date))
+    and result.late == days.filter(date => date > (@to else date))
+    and result.late_dues == given.map(due => due.date).filter(date => date > (@to else date))
+
+  // Each delivery is paid or counted, and only once, unless the period ends before it starts.
+  claim (@from is some(first) and @to is some(last) and last < first)
+    or result.early.size + register.count(delivery => @covers(delivery.date)) + result.late.size
+      == register.size
+
+  // Likewise, each due is owed or counted.
+  claim given.count(due => due.date <= (@to else due.date)) + result.late_dues.size == given.size
+
   LeftOut {
     early: register.map(delivery => delivery.date).filter(date => @starts_after(date)),
     late: register.map(delivery => delivery.date).filter(date => @ends_before(date)),

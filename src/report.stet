@@ -45,6 +45,9 @@ pub fn repair_notice(cost: RepairCost) -> Text {
 
 // Ends the summary or the payout. It gives the farthest dates, since those show up a wrong year.
 pub fn left_out_notice(left_out: LeftOut) -> Text {
+  claim result.is_empty()
+    == (left_out.early.is_empty() and left_out.late.is_empty() and left_out.late_dues.is_empty())
+
   var lines = ""
   if left_out.early.min() is some(date) {
     count = left_out.early.size.with_noun("delivery", "deliveries")
