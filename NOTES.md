@@ -1,11 +1,7 @@
 # Notes
 
 ## Open questions about the spec
-- **Is it right that a farmer who earns just over `--spare` repays only the excess?** The ticket
-  has those who earn more repay "within the share". But with `--spare 200`, taking the whole share
-  would pay Rs 200.00 for earning Rs 200, and Rs 105.00 for earning Rs 210, which breaks rule 17. So
-  the second farmer repays Rs 10 and is paid Rs 200. At a share of 50, this only affects those who
-  earn less than twice the amount.
+None.
 
 ## Rules that must always hold
 1. Better milk never earns less: in a repaired chart, more fat or more solids never lowers the rate,
