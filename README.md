@@ -177,6 +177,9 @@ nothing.
 - Evening milk under a heading without `litres`, such as `evening` or `liters pm`, is ignored.
 - Litres, rates, terms' amounts and dues have no limits, since sizes differ between centers. So a
   lost decimal point in one of them isn't refused.
+- An unquoted `1,500` is two cells, so it can be read as 1 in a row that's otherwise a cell short.
+- A chart or a number that's cut short is read as it stands. A chart that has lost its last rows
+  pays less, and a due of 1500 in a file that ends at 15 is Rs 15.
 - The program keeps no record of past paydays. Periods that overlap pay for the same milk twice, and
   settling a period again from its own carried file recovers a second share.
 - Without `--to`, even a due that's dated in the future is owed.
@@ -186,6 +189,8 @@ nothing.
 - Ditto words other than `-do-`, such as `do` and `same`, are taken for names.
 - The chart's corner is only a label, and fat always runs down the side. A chart with fat across the
   top is misread, whatever its corner says.
+- Changing the constants for SNF, in old/milk_rates.py, does nothing until the program is built
+  again.
 
 ## What's proved
 These hold for every chart, set of terms and list of deliveries or dues, in a run that finishes.

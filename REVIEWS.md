@@ -1,4 +1,6 @@
 # Reviews
+Each review describes the program at the commit that it names. Both bugs below have since been
+fixed, by the rule that a row is one line. README.md has today's limits.
 
 ## 2027-01-08, second review, at 7c27d06
 This looked where the review below didn't, and found one more bug in reading files.
