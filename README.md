@@ -157,15 +157,15 @@ case. Otherwise all the names that a spreadsheet has saved as `???` would be one
 is refused in deliveries and dues, whatever its date. Items and terms' names have no such rule.
 
 **Names match** whatever their case, extra spaces or invisible characters, and `’` (U+2019) matches
-`'`. A joiner (U+200C or U+200D) beside a virama is part of the spelling, but U+200C is ignored if no
-visible character follows it in its word. This goes for terms' names too, and doesn't change how a
-name is printed.
+`'`. A joiner (U+200C or U+200D) beside a virama is part of the spelling, but U+200C is ignored if
+no visible character follows it in its word. This goes for terms' names too, and doesn't change how
+a name is printed.
 
-**A row is one line** in deliveries, terms and dues, since otherwise two ditto marks (`"`) would join
-the rows between them. A line break (LF or CR) in any cell is refused, even in a heading or an extra
-column, and the error gives the line where that row starts. So a note, a name or an item of several
-lines has to be put on one, even in a file that was carried earlier. Quoted commas and doubled
-quotes work, and `carry` keeps other control characters.
+**A row is one line** in deliveries, terms and dues, since otherwise two ditto marks (`"`) would
+join the rows between them. A line break (LF or CR) in any cell is refused, even in a heading or an
+extra column, and the error gives the line where that row starts. So a note, a name or an item of
+several lines has to be put on one, even in a file that was carried earlier. Quoted commas and
+doubled quotes work, and `carry` keeps other control characters.
 
 A delivery earns its litres times its cell's rate plus incentives less deductions, to the nearest
 paisa, with a half going to the farmer. It never earns less than zero, and milk with no rate earns
@@ -248,9 +248,9 @@ They rely on four jobs that are only tested:
 **A payday**
 - A period has just the deliveries from its first day to its last, in their order. Two periods that
   meet end to end earn a farmer exactly what the whole span does.
-- Each delivery is in the period, or is listed once as left out, on the right side of it. Each due
-  is owed, or is listed too. `pay` and `payout` end with the notice that's made from those lists,
-  which is empty only if they are. Its words, counts and dates are only tested.
+- Each delivery is in the period, or is listed once as before or after it, as its date says. Each
+  due is owed, or is listed as after it. `pay` and `payout` end with the notice that's made from
+  those lists, which is empty only if they are. Its words, counts and dates are only tested.
 - Each farmer who has a statement or owes something is settled once, against all of that farmer's
   owed dues and no others. Earned is the statement's New Rs, or nothing without one.
 - Recovered is the least of three amounts: what's owed, the share of Earned (rounded down), and
