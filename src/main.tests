@@ -1033,3 +1033,58 @@ test "a statement can't spare anyone without dues" with scenarios {
       == refusal("--spare needs --dues (see --help)")
   })
 }
+
+test "the chart's fault comes first, then the terms', the deliveries' and the dues'"
+    with scenarios {
+  (command, dues_file) =
+    each(("pay", ""), ("statements", " --dues d"), ("payout", " d"), ("carry", " d"))
+  (files, missing) = each(
+    ("a c --terms b", "a"),
+    ("chart.csv c --terms b", "b"),
+    ("chart.csv c --terms terms.csv", "c"),
+  )
+  with_tool(() => {
+    expect run_command("{command} {files}{dues_file}")
+      == refusal("{missing}: no such file or folder")
+  })
+}
+
+test "only payout reports bad dues before milk that can't be priced" with scenarios {
+  too_large = refusal("an amount is too large to count in paise")
+  with_tool(() => {
+    write_file("huge.csv", "{header}2027-01-01,A,90000000000000000,4,28\n")
+    expect run_command("payout chart.csv huge.csv x") == refusal("x: no such file or folder")
+    expect run_command("carry chart.csv huge.csv x") == too_large
+    expect run_command("statements chart.csv huge.csv --dues x") == too_large
+  })
+}
+
+test "the help gives a command's operands and options in order" with scenarios {
+  payout_help = """
+    usage: milk-chart payout [options] CHART DELIVERIES DUES
+    print what to pay each farmer, less the dues that are recovered
+      --terms FILE       a CSV file of incentives and deductions
+      --from DATE        the period's first day, as YYYY-MM-DD
+      --to DATE          the period's last day, as YYYY-MM-DD
+      --recover PERCENT  the most to recover, as a percentage of what's earned (50 by default)
+      --spare RUPEES     recover nothing from the first RUPEES that a farmer earns
+      -h, --help
+
+    """
+  statements_help = """
+    usage: milk-chart statements [options] CHART DELIVERIES
+    print each farmer's deliveries, and how they were priced
+      --terms FILE       a CSV file of incentives and deductions
+      --from DATE        the period's first day, as YYYY-MM-DD
+      --to DATE          the period's last day, as YYYY-MM-DD
+      --dues FILE        a CSV file of what farmers owe
+      --recover PERCENT  the most to recover, as a percentage of what's earned (50 by default)
+      --spare RUPEES     recover nothing from the first RUPEES that a farmer earns
+      -h, --help
+
+    """
+  with_tool(() => {
+    expect run_command("payout --help") == CommandResult { stdout: payout_help }
+    expect run_command("statements --help") == CommandResult { stdout: statements_help }
+  })
+}
