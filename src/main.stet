@@ -24,62 +24,63 @@ const usual_share: Share = 50
 
 // Audits a milk price chart, compares each farmer's old and new payments, and settles paydays.
 data Options { command: Command }
+  where command.policy_without_dues()?.recover is none, "--recover needs --dues",
+    command.policy_without_dues()?.spare is none, "--spare needs --dues"
 
 type Command =
-  | audit(chart: cli.File)  // list the gaps and reversals, with their smallest repairs
-  | repair(chart: cli.File)  // print the repaired chart as CSV
-  | pay(Files)  // print both payments for each farmer
-  | statements(Files, OptionalLedger)  // print each farmer's deliveries, and how they were priced
-  | payout(Files, Ledger)  // print what to pay each farmer, less the dues that are recovered
-  | carry(Files, Ledger)  // print the dues that are left for the next payday, as CSV
+  // list the gaps and reversals, with their smallest repairs
+  | audit(chart: cli.File)
+  // print the repaired chart as CSV
+  | repair(chart: cli.File)
+  // print both payments for each farmer
+  | pay(Files, PeriodOptions)
+  // print each farmer's deliveries, and how they were priced
+  | statements(Files, PeriodOptions, DuesOption, PolicyOptions)
+  // print what to pay each farmer, less the dues that are recovered
+  | payout(Files, PeriodOptions, dues: cli.File, PolicyOptions)
+  // print the dues that are left for the next payday, as CSV
+  | carry(Files, PeriodOptions, dues: cli.File, PolicyOptions)
+
+// Options that would have no effect, since there are no dues to recover.
+fn Command.policy_without_dues(self) -> PolicyOptions? {
+  if self is :statements(_, _, option, policy) and option.dues is none { policy } else { none }
+}
 
 data Files {
   chart: cli.File,
   deliveries: cli.File,
   terms: cli.File?,  // a CSV file of incentives and deductions
+}
+
+data PeriodOptions {
   from: time.Date?,  // the period's first day, as YYYY-MM-DD
   to: time.Date?,    // the period's last day, as YYYY-MM-DD
 } where not (from is some(first) and to is some(last) and last < first), "--from is after --to"
 
-fn Files.period(self) -> Period { Period { from: @from, to: @to } }
+fn PeriodOptions.period(self) -> Period { Period { from: @from, to: @to } }
 
-data Ledger {
-  dues: cli.File,
-  recover: Share = usual_share,  // the most to recover, as a percentage of what's earned
-  spare: Spare?,                 // recover nothing from the first RUPEES that a farmer earns
+data DuesOption {
+  dues: cli.File?,  // a CSV file of what farmers owe
 }
 
-fn Ledger.policy(self) -> Policy { Policy { share: @recover, spare: @spare } }
-
-data OptionalLedger {
-  dues: cli.File?,  // a CSV file of what farmers owe
+data PolicyOptions {
   recover: Share?,  // the most to recover, as a percentage of what's earned (50 by default)
   spare: Spare?,    // recover nothing from the first RUPEES that a farmer earns
 }
-  where recover is none or dues is not none, "--recover needs --dues",
-    spare is none or dues is not none, "--spare needs --dues"
 
-fn OptionalLedger.policy(self) -> Policy {
+fn PolicyOptions.policy(self) -> Policy {
   Policy { share: @recover else usual_share, spare: @spare }
 }
 
 Options is cli.Cli { command as "COMMAND" }
 
 Files is cli.Cli {
-  chart as "CHART",
-  deliveries as "DELIVERIES",
-  terms as "--terms FILE",
-  from as "--from DATE",
-  to as "--to DATE"
+  chart as "CHART", deliveries as "DELIVERIES", terms as "--terms FILE"
 }
 
-Ledger is cli.Cli {
-  dues as "DUES", recover as "--recover PERCENT", spare as "--spare RUPEES"
-}
-
-OptionalLedger is cli.Cli {
-  dues as "--dues FILE", recover as "--recover PERCENT", spare as "--spare RUPEES"
-}
+PeriodOptions is cli.Cli { from as "--from DATE", to as "--to DATE" }
+DuesOption is cli.Cli { dues as "--dues FILE" }
+PolicyOptions is cli.Cli { recover as "--recover PERCENT", spare as "--spare RUPEES" }
 
 data Outcome { output: Text, exit_code: u8 = 0 }
 type BadInput { message: Text }
@@ -108,10 +109,15 @@ fn read_deliveries(file: cli.File) -> List<Delivery> {
   }
 }
 
-fn read_payroll(prices: Chart, center_terms: [Term], files: Files) -> Payroll {
+fn read_payroll(
+  prices: Chart,
+  center_terms: [Term],
+  files: Files,
+  dates: PeriodOptions,
+) -> Payroll {
   proved require have_own_names(center_terms)
 
-  register = files.period().select(read_deliveries(files.deliveries))
+  register = dates.period().select(read_deliveries(files.deliveries))
   payroll.gather(payroll.price_lines(prices, center_terms, register))
 }
 
@@ -216,33 +222,33 @@ fn run(command: Command) -> Outcome {
   match command {
     :audit(chart) => audit_outcome(read_chart(chart))
     :repair(chart) => repair_outcome(read_chart(chart))
-    :pay(files) => pay_outcome(
+    :pay(files, dates) => pay_outcome(
       read_chart(files.chart),
       read_terms(files.terms),
       read_deliveries(files.deliveries),
-      files.period(),
+      dates.period(),
     )
-    :statements(files, ledger) => {
+    :statements(files, dates, option, recovery) => {
       prices = read_chart(files.chart)
       center_terms = read_terms(files.terms)
-      priced = read_payroll(prices, center_terms, files)
-      settled = ledger.dues.map(
-        file => payday.settle(priced.statements, read_dues(file), files.period(), ledger.policy())
+      priced = read_payroll(prices, center_terms, files, dates)
+      settled = option.dues.map(
+        file => payday.settle(priced.statements, read_dues(file), dates.period(), recovery.policy())
       )
       Outcome { output: report.statements(priced, prices, center_terms, settled) }
     }
-    :payout(files, ledger) => payout_outcome(
+    :payout(files, dates, dues_file, recovery) => payout_outcome(
       read_chart(files.chart),
       read_terms(files.terms),
       read_deliveries(files.deliveries),
-      read_dues(ledger.dues),
-      files.period(),
-      ledger.policy(),
+      read_dues(dues_file),
+      dates.period(),
+      recovery.policy(),
     )
-    :carry(files, ledger) => {
-      priced = read_payroll(read_chart(files.chart), read_terms(files.terms), files)
+    :carry(files, dates, dues_file, recovery) => {
+      priced = read_payroll(read_chart(files.chart), read_terms(files.terms), files, dates)
       settled =
-        payday.settle(priced.statements, read_dues(ledger.dues), files.period(), ledger.policy())
+        payday.settle(priced.statements, read_dues(dues_file), dates.period(), recovery.policy())
       Outcome { output: dues.write(settled.carried) }
     }
   }
