@@ -5,20 +5,17 @@ import system
 import time
 import ./account { Policy, Share, Spare }
 import ./audit
+import ./books { Books, Earnings, Ledger }
 import ./chart { Chart }
 import ./chart_file
 import ./deliveries { Delivery }
 import ./dues { Due }
 import ./old_module { BadAnswer }
-import ./payday
-import ./payroll { Payroll }
 import ./period { Period }
 import ./pricing { TooLarge }
 import ./repair
-import ./repair_cost { RepairCost }
 import ./report
-import ./terms { Term, have_own_names }
-import ./units { Rupees }
+import ./terms { Term }
 
 const usual_share: Share = 50
 
@@ -109,21 +106,19 @@ fn read_deliveries(file: cli.File) -> List<Delivery> {
   }
 }
 
-fn read_payroll(
-  prices: Chart,
-  center_terms: [Term],
-  files: Files,
-  dates: PeriodOptions,
-) -> Payroll {
-  proved require have_own_names(center_terms)
-
-  register = dates.period().select(read_deliveries(files.deliveries))
-  payroll.gather(payroll.price_lines(prices, center_terms, register))
+fn read_books(files: Files, dates: PeriodOptions) -> Books {
+  Books(
+    read_chart(files.chart),
+    read_terms(files.terms),
+    read_deliveries(files.deliveries),
+    dates.period(),
+  )
 }
 
-fn read_dues(file: cli.File) -> List<Due> {
+fn read_ledger(file: cli.File, recovery: PolicyOptions) -> Ledger {
   text = read_text(file)
-  dues.read(text) catch e { fail BadInput { message: "{file}: {e}" } }
+  given = dues.read(text) catch e { fail BadInput { message: "{file}: {e}" } }
+  Ledger { dues: given, policy: recovery.policy() }
 }
 
 fn audit_outcome(prices: Chart) -> Outcome {
@@ -145,112 +140,59 @@ fn repair_outcome(prices: Chart) -> Outcome {
   Outcome { output: chart_file.write(repair.repaired(prices)) }
 }
 
-fn pay_outcome(
-  prices: Chart,
-  center_terms: [Term],
-  take register: List<Delivery>,
-  days: Period,
-) -> Outcome {
-  proved require have_own_names(center_terms)
-  spec count = repair_cost.deliveries_raised(prices, days.select(old register))
-  spec paise = repair_cost.paise_added(prices, center_terms, days.select(old register))
+// The output is the table and then the notices for just these books and dues, so nothing is paid
+// from a repaired cell, or left out, without a word.
+spec fn ends_with_notices(output: Str, table: Str, books: Books, given: [Due]) -> Bool {
+  any Books.price_with_notices(priced, counted) returned (_, notices) {
+    priced == books and counted == given and output == table + notices
+  }
+}
 
-  // The cost follows the table if a delivery is paid from a repaired cell. What's left out is last.
+fn pay_outcome(take books: Books) -> Outcome {
   claim if succeeds {
-    cost = Rupees.units(paise)
-    counted = count.with_noun("delivery", "deliveries")
-    notice = "Repaired cells add Rs {cost} to the new total, on {counted}. Run audit to see them."
-    ending = report.left_out_notice(days.left_out(old register, []))
-    any report.summary(_) returned summary {
-      result.output == (if count == 0 { summary } else { "{summary}\n{notice}\n" }) + ending
+    any report.summary(_) returned table { ends_with_notices(result.output, table, old books, []) }
+  }
+
+  (earnings, notices) = books.price_with_notices([])
+  Outcome { output: report.summary(earnings.payroll) + notices }
+}
+
+fn statements_outcome(earnings: Earnings, ledger: Ledger?) -> Outcome {
+  settled = ledger.map(given => earnings.settle(given))
+  Outcome { output: report.statements(earnings.payroll, earnings.prices, earnings.terms, settled) }
+}
+
+fn payout_outcome(take books: Books, ledger: Ledger) -> Outcome {
+  claim if succeeds {
+    any report.payout(_, _, _) returned table {
+      ends_with_notices(result.output, table, old books, ledger.dues)
     }
   }
 
-  // A repair is never shown as a saving.
-  claim if succeeds { paise >= 0 }
-
-  left_out = report.left_out_notice(days.left_out(register, []))
-  (priced, added) = payroll_with_cost(prices, center_terms, days.select(register))
-  Outcome { output: report.summary(priced) + report.repair_notice(added) + left_out }
+  (earnings, notices) = books.price_with_notices(ledger.dues)
+  settled = earnings.settle(ledger)
+  Outcome { output: report.payout(earnings.payroll, settled, ledger.policy) + notices }
 }
 
-fn payout_outcome(
-  prices: Chart,
-  center_terms: [Term],
-  take register: List<Delivery>,
-  given: [Due],
-  days: Period,
-  policy: Policy,
-) -> Outcome {
-  proved require have_own_names(center_terms)
-  spec count = repair_cost.deliveries_raised(prices, days.select(old register))
-  spec paise = repair_cost.paise_added(prices, center_terms, days.select(old register))
-
-  // As with `pay`, nothing is paid from a repaired cell, or left out, without a word.
-  claim if succeeds {
-    cost = Rupees.units(paise)
-    counted = count.with_noun("delivery", "deliveries")
-    notice = "Repaired cells add Rs {cost} to the new total, on {counted}. Run audit to see them."
-    ending = report.left_out_notice(days.left_out(old register, given))
-    paise >= 0 and any report.payout(_, _, _) returned table {
-      result.output == (if count == 0 { table } else { "{table}\n{notice}\n" }) + ending
-    }
-  }
-
-  left_out = report.left_out_notice(days.left_out(register, given))
-  (priced, added) = payroll_with_cost(prices, center_terms, days.select(register))
-  settled = payday.settle(priced.statements, given, days, policy)
-  Outcome {
-    output: report.payout(priced, settled, policy) + report.repair_notice(added) + left_out,
-  }
+fn carry_outcome(earnings: Earnings, ledger: Ledger) -> Outcome {
+  Outcome { output: dues.write(earnings.settle(ledger).carried) }
 }
 
-fn payroll_with_cost(
-  prices: Chart,
-  center_terms: [Term],
-  take register: List<Delivery>,
-) -> (Payroll, RepairCost) {
-  proved require have_own_names(center_terms)
-
-  lines = payroll.price_lines(prices, center_terms, register)
-  added = repair_cost.of(prices, center_terms, register)
-  _ = take register  // Free it before the statements make another copy of every delivery.
-  (payroll.gather(lines), added)
-}
-
+// The order of the arguments decides which error comes first. `statements` and `carry` price the
+// milk before they read the dues, and `payout` after.
 fn run(command: Command) -> Outcome {
   match command {
     :audit(chart) => audit_outcome(read_chart(chart))
     :repair(chart) => repair_outcome(read_chart(chart))
-    :pay(files, dates) => pay_outcome(
-      read_chart(files.chart),
-      read_terms(files.terms),
-      read_deliveries(files.deliveries),
-      dates.period(),
+    :pay(files, dates) => pay_outcome(read_books(files, dates))
+    :statements(files, dates, option, recovery) => statements_outcome(
+      read_books(files, dates).price(),
+      option.dues.map(dues_file => read_ledger(dues_file, recovery)),
     )
-    :statements(files, dates, option, recovery) => {
-      prices = read_chart(files.chart)
-      center_terms = read_terms(files.terms)
-      priced = read_payroll(prices, center_terms, files, dates)
-      settled = option.dues.map(
-        file => payday.settle(priced.statements, read_dues(file), dates.period(), recovery.policy())
-      )
-      Outcome { output: report.statements(priced, prices, center_terms, settled) }
-    }
-    :payout(files, dates, dues_file, recovery) => payout_outcome(
-      read_chart(files.chart),
-      read_terms(files.terms),
-      read_deliveries(files.deliveries),
-      read_dues(dues_file),
-      dates.period(),
-      recovery.policy(),
-    )
-    :carry(files, dates, dues_file, recovery) => {
-      priced = read_payroll(read_chart(files.chart), read_terms(files.terms), files, dates)
-      settled =
-        payday.settle(priced.statements, read_dues(dues_file), dates.period(), recovery.policy())
-      Outcome { output: dues.write(settled.carried) }
-    }
+    :payout(files, dates, dues_file, recovery) =>
+      payout_outcome(read_books(files, dates), read_ledger(dues_file, recovery))
+    :carry(files, dates, dues_file, recovery) =>
+      carry_outcome(read_books(files, dates).price(), read_ledger(dues_file, recovery))
   }
 }
 

@@ -1,11 +1,13 @@
 // Prices every delivery both ways, and gathers them into a statement for each farmer.
+part payroll_spec
+
 import ./chart { Chart }
 import ./deliveries { Delivery }
 import ./old_pricing { OldPrice }
 import ./pricing { Price, TooLarge }
 import ./repair
 import ./terms { Term, have_own_names }
-import ./units { Entry, Rupees }
+import ./units { Entry, Milk, Rupees }
 
 pub data Line { delivery: Delivery, old_price: OldPrice, new_price: Price }
 pub data Totals { litres: Entry, old_amount: Rupees, new_amount: Rupees }
@@ -42,6 +44,11 @@ fn Statement.add(edit self, line: Line) {
 }
 
 pub data Payroll { statements: List<Statement>, totals: Totals }
+
+// The milk of every delivery that's paid, a farmer at a time.
+pub fn Payroll.cans(self) -> List<Milk> {
+  @statements.flat_map(statement => statement.lines.map(line => line.delivery.milk))
+}
 
 // The old price comes from the chart as it stands, and the new one from the repaired chart.
 pub fn price_lines(prices: Chart, terms: [Term], register: [Delivery]) -> List<Line> {
@@ -133,21 +140,4 @@ pub fn gather(lines: [Line]) -> Payroll {
   }
 
   Payroll { statements: by_farmer.values(), totals }
-}
-
-spec fn lines_of(farmer_key: Text, lines: [Line]) -> [Line] {
-  lines.filter(line => line.delivery.farmer_key == farmer_key)
-}
-
-spec fn come_to(statements: [Statement], totals: Totals) -> Bool {
-  statements.sum(statement => statement.totals.litres.units) == totals.litres.units
-    and statements.sum(statement => statement.totals.old_amount.units) == totals.old_amount.units
-    and statements.sum(statement => statement.totals.new_amount.units) == totals.new_amount.units
-}
-
-spec fn totals_fit(lines: [Line]) -> Bool {
-  lines.all(line => line.old_price.amount >= 0 and line.new_price.amount >= 0)
-    and lines.sum(line => line.delivery.milk.litres.units) <= Int.max_value()
-    and lines.sum(line => line.old_price.amount.units) <= Int.max_value()
-    and lines.sum(line => line.new_price.amount.units) <= Int.max_value()
 }

@@ -13,7 +13,7 @@ fn Period.starts_after(self, date: time.Date) -> Bool { @from is some(first) and
 pub fn Period.ends_before(self, date: time.Date) -> Bool { @to is some(last) and last < date }
 
 // Claims use this and not the two tests above, so that one slip can't change both sides.
-spec fn Period.covers(self, date: time.Date) -> Bool {
+pub spec fn Period.covers(self, date: time.Date) -> Bool {
   (@from else date) <= date <= (@to else date)
 }
 

@@ -1,4 +1,5 @@
 import ./chart_file
+import ./deliveries
 
 // At SNF 8.2, the repair fills the gap at fat 4.5 and raises fat 5.0, but can't fill fat 3.5.
 fn cost_of(milk: [Str], term_rows: Str = "") -> RepairCost {
@@ -6,7 +7,7 @@ fn cost_of(milk: [Str], term_rows: Str = "") -> RepairCost {
   of(
     chart_file.read(",8.0\n3.5,\n4.0,33.33\n4.5,\n5.0,33.32\n5.5,33.33\n"),
     terms.read("name,kind,per_litre,measure,threshold\n{term_rows}"),
-    deliveries.read("date,farmer,litres,fat,clr\n{rows}"),
+    deliveries.read("date,farmer,litres,fat,clr\n{rows}").map(delivery => delivery.milk),
   )
 }
 
