@@ -1,28 +1,61 @@
 // These tests run the real main on a simulated machine.
 import server/scenarios { CommandResult, run_command, start_command, write_file }
 
-const sample_chart: [u8] = embed "../sample/chart.csv"
-const sample_deliveries: [u8] = embed "../sample/deliveries.csv"
-const sample_terms: [u8] = embed "../sample/terms.csv"
-const header = "date,farmer,litres,fat,clr\n"
+const milk_header = "date,farmer,litres,fat,clr\n"
 const dues_header = "date,farmer,item,amount\n"
 const terms_header = "name,kind,per_litre,measure,threshold\n"
 
+const sample_chart: [u8] = embed "../sample/chart.csv"
+const sample_milk: [u8] = embed "../sample/deliveries.csv"
+const sample_terms: [u8] = embed "../sample/terms.csv"
+
+// Unlike the sample's chart, this needs no repair.
+const small_chart = "fat/snf,8.0,8.5\n3.0,30.00,31.00\n4.0,33.00,34.00\n"
+
+const three_weeks_milk = """
+  date,farmer,litres,fat,clr
+  2026-12-31,RAVI,9,4.2,30
+  2027-01-01,Asha,10,4.2,30
+  2027-01-10,Ravi,5.25,3.5,30
+  2027-01-10,Meena,4,4.2,28
+  2027-01-11,Asha,8,4.2,30
+  2027-01-20,Ravi,6,3.5,30
+  2027-01-21,Meena,3,4.2,30
+  """
+
+const three_weeks_dues = """
+  date,farmer,item,amount
+  2027-01-03,asha,Advance,300
+  2026-12-20,Asha,Feed,100
+  2027-01-10,Ravi,"Feed, 2 bags",90.5
+  2027-01-10,Ravi, Vet ,20
+  2027-01-11,Ravi,Minerals,40
+  2027-01-15,Om,Feed,75
+  """
+
+// The machine starts with these files, which no test overwrites. A test writes any others itself.
 fn with_tool(scene: fn()) {
   scenarios.run(
     main,
     autostart: false,
     files: [
-      ("chart.csv", sample_chart),
-      ("milk.csv", sample_deliveries),
-      ("terms.csv", sample_terms),
-      ("small.csv", small_chart),
-      ("whole.csv", three_weeks),
-      ("dues.csv", three_weeks_dues),
+      ("sample-chart.csv", sample_chart),
+      ("sample-milk.csv", sample_milk),
+      ("sample-terms.csv", sample_terms),
+      ("small-chart.csv", small_chart),
+      ("three-weeks-milk.csv", three_weeks_milk),
+      ("three-weeks-dues.csv", three_weeks_dues),
     ],
     scene,
   )
 }
+
+// Each of these is followed by the name of a dues file.
+const dues_commands: List<Text> = [
+  "payout small-chart.csv three-weeks-milk.csv",
+  "carry small-chart.csv three-weeks-milk.csv",
+  "statements small-chart.csv three-weeks-milk.csv --dues",
+]
 
 fn refusal(message: Str) -> CommandResult {
   CommandResult { exit_code: 2, stderr: "milk-chart: {message}\n" }
@@ -40,7 +73,7 @@ test "an audit lists each fault with its repair" with scenarios {
 
     """
   with_tool(() => {
-    expect run_command("audit chart.csv") == CommandResult { exit_code: 1, stdout }
+    expect run_command("audit sample-chart.csv") == CommandResult { exit_code: 1, stdout }
   })
 }
 
@@ -57,7 +90,7 @@ test "a repaired chart passes the audit" with scenarios {
 
     """
   with_tool(() => {
-    expect run_command("repair chart.csv") == CommandResult { stdout }
+    expect run_command("repair sample-chart.csv") == CommandResult { stdout }
     write_file("repaired.csv", stdout)
     again = run_command("audit repaired.csv")
     expect again.exit_code == 0
@@ -76,9 +109,10 @@ test "a saved repair pays the same new amounts, and needs no more repair" with s
 
     """
   with_tool(() => {
-    saved = run_command("repair chart.csv").stdout
+    saved = run_command("repair sample-chart.csv").stdout
     write_file("saved.csv", saved)
-    expect run_command("pay saved.csv milk.csv --terms terms.csv") == CommandResult { stdout }
+    expect run_command("pay saved.csv sample-milk.csv --terms sample-terms.csv")
+      == CommandResult { stdout }
     expect run_command("repair saved.csv") == CommandResult { stdout: saved }
   })
 }
@@ -114,7 +148,8 @@ test "each farmer's two payments are printed" with scenarios {
 
     """
   with_tool(() => {
-    expect run_command("pay chart.csv milk.csv --terms terms.csv") == CommandResult { stdout }
+    expect run_command("pay sample-chart.csv sample-milk.csv --terms sample-terms.csv")
+      == CommandResult { stdout }
   })
 }
 
@@ -132,7 +167,7 @@ test "a slip in the chart isn't paid for without a word" with scenarios {
     """
   with_tool(() => {
     write_file("slip.csv", sample_chart.replace("28.60", "286.0"))
-    expect run_command("pay slip.csv milk.csv") == CommandResult { stdout }
+    expect run_command("pay slip.csv sample-milk.csv") == CommandResult { stdout }
   })
 }
 
@@ -147,27 +182,28 @@ test "a repaired cell is pointed out even if deductions take all that it adds" w
     """
   with_tool(() => {
     write_file("sour.csv", "{terms_header}Sour milk,deduction,40,,\n")
-    write_file("one.csv", "{header}2027-01-01,Asha,7,3.9,30.5\n")
-    expect run_command("pay chart.csv one.csv --terms sour.csv") == CommandResult { stdout }
+    write_file("one.csv", "{milk_header}2027-01-01,Asha,7,3.9,30.5\n")
+    expect run_command("pay sample-chart.csv one.csv --terms sour.csv") == CommandResult { stdout }
   })
 }
 
 test "a gap that's filled with a rate of 0 is a repaired cell" with scenarios {
   with_tool(() => {
     write_file("zero.csv", ",8\n3,0\n4,\n")
-    write_file("one.csv", "{header}2027-01-01,Asha,2,4,28\n")
+    write_file("one.csv", "{milk_header}2027-01-01,Asha,2,4,28\n")
     expect run_command("pay zero.csv one.csv").stdout.contains("Rs 0.00 to the new total, on 1 ")
   })
 }
 
 test "a row of commas at the top of each file changes nothing" with scenarios {
   with_tool(() => {
-    command = "statements chart.csv milk.csv --terms terms.csv"
-    stdout = run_command(command).stdout
+    stdout =
+      run_command("statements sample-chart.csv sample-milk.csv --terms sample-terms.csv").stdout
     write_file("chart.csv", concat([",,,,,\r\n", sample_chart]))
-    write_file("milk.csv", concat(["\u{feff},,,,\r\n", sample_deliveries]))
+    write_file("milk.csv", concat(["\u{feff},,,,\r\n", sample_milk]))
     write_file("terms.csv", concat([",,,,\r\n", sample_terms]))
-    expect run_command(command) == CommandResult { stdout }
+    expect run_command("statements chart.csv milk.csv --terms terms.csv")
+      == CommandResult { stdout }
   })
 }
 
@@ -191,14 +227,14 @@ test "a statement shows how each delivery was priced" with scenarios {
 
     """
   with_tool(() => {
-    write_file("few.csv", "{header}{register}")
-    expect run_command("statements chart.csv few.csv --terms terms.csv") == CommandResult { stdout }
+    write_file("few.csv", "{milk_header}{register}")
+    expect run_command("statements sample-chart.csv few.csv --terms sample-terms.csv")
+      == CommandResult { stdout }
   })
 }
 
 test "a row adds up by hand when its deductions are cut short" with scenarios {
-  center_terms =
-    "name,kind,per_litre,measure,threshold\nFine,deduction,50,snf,8.5\nCan,incentive,1,,\n"
+  center_terms = "{terms_header}Fine,deduction,50,snf,8.5\nCan,incentive,1,,\n"
   stdout = """
     Asha
     Date        Litres  Fat  SNF  Chart  Plus   Less  Rate  New Rs  Old Rs  Notes
@@ -208,16 +244,18 @@ test "a row adds up by hand when its deductions are cut short" with scenarios {
     """
   with_tool(() => {
     write_file("fine.csv", center_terms)
-    write_file("one.csv", "{header}2027-01-01,Asha,2,4,28\n")
-    expect run_command("statements chart.csv one.csv --terms fine.csv") == CommandResult { stdout }
+    write_file("one.csv", "{milk_header}2027-01-01,Asha,2,4,28\n")
+    expect run_command("statements sample-chart.csv one.csv --terms fine.csv")
+      == CommandResult { stdout }
   })
 }
 
 test "a name can't control the terminal or add a line" with scenarios {
   with_tool(() => {
-    write_file("odd.csv", "{header}2027-01-01,A\x1b[2J\x0bB,1,4,28\n")
+    write_file("odd.csv", "{milk_header}2027-01-01,A\x1b[2J\x0bB,1,4,28\n")
     command = each("pay", "statements")
-    expect run_command("{command} chart.csv odd.csv").stdout.contains("A\u{fffd}[2J\u{fffd}B")
+    expect run_command("{command} sample-chart.csv odd.csv").stdout
+      .contains("A\u{fffd}[2J\u{fffd}B")
   })
 }
 
@@ -235,30 +273,30 @@ test "a name that's pasted from a phone is the same farmer as one that's typed" 
 
     """
   with_tool(() => {
-    write_file("pasted.csv", "{header}{register}")
-    expect run_command("pay chart.csv pasted.csv") == CommandResult { stdout }
+    write_file("pasted.csv", "{milk_header}{register}")
+    expect run_command("pay sample-chart.csv pasted.csv") == CommandResult { stdout }
   })
 }
 
 test "an empty register comes to nothing" with scenarios {
   stdout = "Farmer  Litres  Old Rs  New Rs  Change\nTotal     0.00    0.00    0.00    0.00\n"
   with_tool(() => {
-    write_file("empty.csv", header)
-    expect run_command("pay chart.csv empty.csv") == CommandResult { stdout }
-    expect run_command("statements chart.csv empty.csv").stdout == "No deliveries.\n"
+    write_file("empty.csv", milk_header)
+    expect run_command("pay sample-chart.csv empty.csv") == CommandResult { stdout }
+    expect run_command("statements sample-chart.csv empty.csv").stdout == "No deliveries.\n"
   })
 }
 
 test "one bad row stops the run, so that nobody is paid short" with scenarios {
   with_tool(() => {
-    write_file("zero.csv", "{header}2027-01-01,A,5,4,28\n2027-01-01,A,0,4,28\n")
-    write_file("huge.csv", "{header}2027-01-01,A,90000000000000000,4,28\n")
-    expect run_command("pay chart.csv zero.csv")
+    write_file("zero.csv", "{milk_header}2027-01-01,A,5,4,28\n2027-01-01,A,0,4,28\n")
+    write_file("huge.csv", "{milk_header}2027-01-01,A,90000000000000000,4,28\n")
+    expect run_command("pay sample-chart.csv zero.csv")
       == refusal("zero.csv: litres: must be above 0, on line 3")
-    expect run_command("pay chart.csv huge.csv")
+    expect run_command("pay sample-chart.csv huge.csv")
       == refusal("an amount is too large to count in paise")
-    expect run_command("pay chart.csv milk.csv --terms milk.csv")
-      == refusal("milk.csv: the first row has no column named name")
+    expect run_command("pay sample-chart.csv sample-milk.csv --terms sample-milk.csv")
+      == refusal("sample-milk.csv: the first row has no column named name")
   })
 }
 
@@ -272,8 +310,12 @@ test "a reading that has lost its decimal point is refused, with the limit" with
     ("4.1,40.01", "clr: can't be above 40"),
   )
   with_tool(() => {
-    write_file("slip.csv", "{header}2027-01-01,Asha,10,4.1,28\n2027-01-01,Ravi,10,{readings}\n")
-    expect run_command("{command} chart.csv slip.csv") == refusal("slip.csv: {problem}, on line 3")
+    write_file(
+      "slip.csv",
+      "{milk_header}2027-01-01,Asha,10,4.1,28\n2027-01-01,Ravi,10,{readings}\n",
+    )
+    expect run_command("{command} sample-chart.csv slip.csv")
+      == refusal("slip.csv: {problem}, on line 3")
   })
 }
 
@@ -286,9 +328,9 @@ test "readings may be exactly on their limits, and a threshold above them" with 
 
     """
   with_tool(() => {
-    write_file("top.csv", "{header}2027-01-01,Asha,10,4.1,28\n2027-01-01,Ravi,2,15,40\n")
+    write_file("top.csv", "{milk_header}2027-01-01,Asha,10,4.1,28\n2027-01-01,Ravi,2,15,40\n")
     write_file("rich.csv", "{terms_header}Very rich,incentive,1,fat,20\n")
-    expect run_command("pay chart.csv top.csv --terms rich.csv") == CommandResult { stdout }
+    expect run_command("pay sample-chart.csv top.csv --terms rich.csv") == CommandResult { stdout }
 
     // So may a chart's edge.
     write_file("tall.csv", concat([sample_chart, "41,50,50,50,50,50\n"]))
@@ -305,7 +347,7 @@ test "a term that's listed twice isn't charged twice" with scenarios {
   with_tool(() => {
     write_file("twice.csv", "{terms_header}{rows}")
     command = each("pay", "statements")
-    expect run_command("{command} chart.csv milk.csv --terms twice.csv")
+    expect run_command("{command} sample-chart.csv sample-milk.csv --terms twice.csv")
       == refusal("twice.csv: line 4: an earlier term has the same name")
   })
 }
@@ -314,7 +356,7 @@ test "a term with no name isn't charged" with scenarios {
   with_tool(() => {
     write_file("nameless.csv", "{terms_header},deduction,1.00,,\n")
     command = each("pay", "statements")
-    expect run_command("{command} chart.csv milk.csv --terms nameless.csv")
+    expect run_command("{command} sample-chart.csv sample-milk.csv --terms nameless.csv")
       == refusal("nameless.csv: name: can't be blank, on line 2")
   })
 }
@@ -328,7 +370,7 @@ test "ditto marks on two rows don't make a delivery vanish" with scenarios {
     """
   with_tool(() => {
     write_file("ditto.csv", register)
-    expect run_command("pay chart.csv ditto.csv") == line_break_refusal("ditto.csv", 3)
+    expect run_command("pay sample-chart.csv ditto.csv") == line_break_refusal("ditto.csv", 3)
   })
 }
 
@@ -346,7 +388,7 @@ test "ditto marks don't pay one farmer for another's milk" with scenarios {
     """
   with_tool(() => {
     write_file("ditto.csv", register)
-    expect run_command("pay chart.csv ditto.csv") == line_break_refusal("ditto.csv", 3)
+    expect run_command("pay sample-chart.csv ditto.csv") == line_break_refusal("ditto.csv", 3)
   })
 }
 
@@ -364,11 +406,10 @@ test "ditto marks don't make a due vanish, though a row is a cell short" with sc
 }
 
 test "a term's note can't take two lines" with scenarios {
-  center_terms =
-    "name,kind,per_litre,measure,threshold,note\nChilling,deduction,0.30,,,\"agreed\nin May\"\n"
+  center_terms = "{terms_header.trim()},note\nChilling,deduction,0.30,,,\"agreed\nin May\"\n"
   with_tool(() => {
     write_file("noted.csv", center_terms)
-    expect run_command("pay chart.csv milk.csv --terms noted.csv")
+    expect run_command("pay sample-chart.csv sample-milk.csv --terms noted.csv")
       == line_break_refusal("noted.csv", 2)
   })
 }
@@ -379,10 +420,10 @@ test "evening milk in its own columns isn't left unpaid" with scenarios {
     2027-01-01,Asha,10,4.1,29.5,8,4.1,29.5
     """
   command = each(
-    "pay chart.csv wide.csv",
-    "statements chart.csv wide.csv",
-    "payout chart.csv wide.csv dues.csv",
-    "carry chart.csv wide.csv dues.csv",
+    "pay sample-chart.csv wide.csv",
+    "statements sample-chart.csv wide.csv",
+    "payout sample-chart.csv wide.csv three-weeks-dues.csv",
+    "carry sample-chart.csv wide.csv three-weeks-dues.csv",
   )
   problem = `the column "evening litres" wouldn't be paid, since each delivery needs its own row`
   with_tool(() => {
@@ -393,10 +434,11 @@ test "evening milk in its own columns isn't left unpaid" with scenarios {
 
 test "a second file of terms is refused, and doesn't replace the first" with scenarios {
   with_tool(() => {
-    write_file("bonus.csv", "name,kind,per_litre,measure,threshold\nFestival,incentive,1,,\n")
+    write_file("bonus.csv", "{terms_header}Festival,incentive,1,,\n")
     command = each("pay", "statements")
-    expect run_command("{command} chart.csv milk.csv --terms terms.csv --terms bonus.csv")
-      == refusal("--terms was given twice (see --help)")
+    expect run_command(
+      "{command} sample-chart.csv sample-milk.csv --terms sample-terms.csv --terms bonus.csv"
+    ) == refusal("--terms was given twice (see --help)")
   })
 }
 
@@ -404,40 +446,18 @@ test "a fault in the Python module isn't blamed on the register" with scenarios 
   stderr = "milk-chart: the Python module gave no usable answer\n"
   with_tool(() => {
     old_module.OldModule.estimate_solids.answer_next(:ok([]))
-    expect run_command("pay chart.csv milk.csv") == CommandResult { exit_code: 3, stderr }
+    expect run_command("pay sample-chart.csv sample-milk.csv")
+      == CommandResult { exit_code: 3, stderr }
   })
 }
 
 test "output that's lost is reported" with scenarios {
   with_tool(() => {
-    process = start_command("audit chart.csv")
+    process = start_command("audit sample-chart.csv")
     process.close_output()
     expect process.wait_for_exit(1m) == 3
   })
 }
-
-const small_chart = "fat/snf,8.0,8.5\n3.0,30.00,31.00\n4.0,33.00,34.00\n"
-
-const three_weeks = """
-  date,farmer,litres,fat,clr
-  2026-12-31,RAVI,9,4.2,30
-  2027-01-01,Asha,10,4.2,30
-  2027-01-10,Ravi,5.25,3.5,30
-  2027-01-10,Meena,4,4.2,28
-  2027-01-11,Asha,8,4.2,30
-  2027-01-20,Ravi,6,3.5,30
-  2027-01-21,Meena,3,4.2,30
-  """
-
-const three_weeks_dues = """
-  date,farmer,item,amount
-  2027-01-03,asha,Advance,300
-  2026-12-20,Asha,Feed,100
-  2027-01-10,Ravi,"Feed, 2 bags",90.5
-  2027-01-10,Ravi, Vet ,20
-  2027-01-11,Ravi,Minerals,40
-  2027-01-15,Om,Feed,75
-  """
 
 test "a period of one day pays for that day alone" with scenarios {
   stdout = """
@@ -454,8 +474,9 @@ test "a period of one day pays for that day alone" with scenarios {
 
     """
   with_tool(() => {
-    expect run_command("pay chart.csv milk.csv --from 2027-01-02 --to 2027-01-02 --terms terms.csv")
-      == CommandResult { stdout }
+    expect run_command(
+      "pay sample-chart.csv sample-milk.csv --from 2027-01-02 --to 2027-01-02 --terms sample-terms.csv"
+    ) == CommandResult { stdout }
   })
 }
 
@@ -480,34 +501,34 @@ test "a period gives the same figures as a register that's cut by hand" with sce
     ("--from 0000-01-01 --to 9999-12-31", 0, 7, ""),
   )
   with_tool(() => {
-    write_file("cut.csv", header + three_weeks.lines()[1..][start..end].join("\n"))
-    expect run_command("pay small.csv whole.csv {options}")
-      == CommandResult { stdout: run_command("pay small.csv cut.csv").stdout + ending }
-    expect run_command("statements small.csv whole.csv {options}")
-      == CommandResult { stdout: run_command("statements small.csv cut.csv").stdout }
+    write_file("cut.csv", milk_header + three_weeks_milk.lines()[1..][start..end].join("\n"))
+    expect run_command("pay small-chart.csv three-weeks-milk.csv {options}")
+      == CommandResult { stdout: run_command("pay small-chart.csv cut.csv").stdout + ending }
+    expect run_command("statements small-chart.csv three-weeks-milk.csv {options}")
+      == CommandResult { stdout: run_command("statements small-chart.csv cut.csv").stdout }
   })
 }
 
 test "a delivery outside the period is checked, but not priced" with scenarios {
   with_tool(() => {
-    write_file("slip.csv", "{header}2026-12-31,A,5,41,28\n")
-    expect run_command("pay chart.csv slip.csv --from 2027-01-01")
+    write_file("slip.csv", "{milk_header}2026-12-31,A,5,41,28\n")
+    expect run_command("pay sample-chart.csv slip.csv --from 2027-01-01")
       == refusal("slip.csv: fat: must be a percentage from 0 to 15, on line 2")
 
-    write_file("huge.csv", "{header}2026-12-31,A,90000000000000000,4,28\n")
-    expect run_command("pay chart.csv huge.csv --from 2027-01-01").exit_code == 0
+    write_file("huge.csv", "{milk_header}2026-12-31,A,90000000000000000,4,28\n")
+    expect run_command("pay sample-chart.csv huge.csv --from 2027-01-01").exit_code == 0
     old_module.OldModule.estimate_solids.answer_next(:ok([97.0]))
-    expect run_command("pay chart.csv huge.csv --from 2027-01-01")
+    expect run_command("pay sample-chart.csv huge.csv --from 2027-01-01")
       == refusal("huge.csv: line 2: fat and estimated SNF come to more than 100%")
   })
 }
 
 test "a period that makes no sense is refused" with scenarios {
   command = each(
-    "pay chart.csv milk.csv",
-    "statements chart.csv milk.csv",
-    "payout chart.csv milk.csv dues.csv",
-    "carry chart.csv milk.csv dues.csv",
+    "pay sample-chart.csv sample-milk.csv",
+    "statements sample-chart.csv sample-milk.csv",
+    "payout sample-chart.csv sample-milk.csv three-weeks-dues.csv",
+    "carry sample-chart.csv sample-milk.csv three-weeks-dues.csv",
   )
   (options, problem) = each(
     ("--from 2027-01-11 --to 2027-01-10", "--from is after --to"),
@@ -531,9 +552,9 @@ test "a payout keeps half of the earnings for dues, and lists those who only owe
 
     """
   with_tool(() => {
-    write_file("one.csv", "{header}2027-01-01,Asha,10,4.2,30\n")
+    write_file("one.csv", "{milk_header}2027-01-01,Asha,10,4.2,30\n")
     write_file("dues.csv", "{dues_header}{rows}")
-    expect run_command("payout small.csv one.csv dues.csv") == CommandResult { stdout }
+    expect run_command("payout small-chart.csv one.csv dues.csv") == CommandResult { stdout }
   })
 }
 
@@ -563,8 +584,9 @@ test "a payout has pay's notes, shows up a mistyped name, and leaves out later d
     """
   with_tool(() => {
     write_file("dues.csv", "{dues_header}{rows}")
-    expect run_command("payout chart.csv milk.csv dues.csv --terms terms.csv --to 2027-01-10")
-      == CommandResult { stdout }
+    expect run_command(
+      "payout sample-chart.csv sample-milk.csv dues.csv --terms sample-terms.csv --to 2027-01-10"
+    ) == CommandResult { stdout }
   })
 }
 
@@ -594,8 +616,9 @@ test "a wrong year doesn't hide a delivery or a due" with scenarios {
   with_tool(() => {
     write_file("milk.csv", register)
     write_file("dues.csv", "{dues_header}{rows}")
-    expect run_command("payout chart.csv milk.csv dues.csv --from 2027-01-01 --to 2027-01-10")
-      == CommandResult { stdout }
+    expect run_command(
+      "payout sample-chart.csv milk.csv dues.csv --from 2027-01-01 --to 2027-01-10"
+    ) == CommandResult { stdout }
   })
 }
 
@@ -637,13 +660,13 @@ test "every row is in the table or is counted below it" (
 
   with_tool(() => {
     // Each delivery is one litre and each due one rupee, so the totals count the rows.
-    write_file("milk.csv", header + delivered.map(day => "2027-01-0{day},A,1,4,30\n").join(""))
+    write_file("milk.csv", milk_header + delivered.map(day => "2027-01-0{day},A,1,4,30\n").join(""))
     write_file("dues.csv", dues_header + billed.map(day => "2027-01-0{day},A,Feed,1\n").join(""))
 
-    paid = run_command("pay small.csv milk.csv{options}").stdout
+    paid = run_command("pay small-chart.csv milk.csv{options}").stdout
     expect total_and_ending(paid, 1) == ("{delivered.size - early.size - late.size}.00", milk_lines)
 
-    settled = run_command("payout small.csv milk.csv dues.csv{options}").stdout
+    settled = run_command("payout small-chart.csv milk.csv dues.csv{options}").stdout
     expect total_and_ending(settled, 2)
       == ("{billed.size - not_owed.size}.00", milk_lines + dues_line)
   })
@@ -677,8 +700,9 @@ test "those who only owe are ordered and spelled by their first owed rows" with 
     """
   with_tool(() => {
     write_file("dues.csv", "{dues_header}{rows}")
-    expect run_command("payout small.csv whole.csv dues.csv --from 2027-01-02 --to 2027-01-09")
-      == CommandResult { stdout }
+    expect run_command(
+      "payout small-chart.csv three-weeks-milk.csv dues.csv --from 2027-01-02 --to 2027-01-09"
+    ) == CommandResult { stdout }
   })
 }
 
@@ -704,20 +728,22 @@ test "what's carried from one payday is recovered on the next" with scenarios {
 
     """
   with_tool(() => {
-    expect run_command("carry small.csv whole.csv dues.csv --from 2027-01-01 --to 2027-01-10")
-      == CommandResult { stdout: carried }
+    expect run_command(
+      "carry small-chart.csv three-weeks-milk.csv three-weeks-dues.csv --from 2027-01-01 --to 2027-01-10"
+    ) == CommandResult { stdout: carried }
     write_file("next.csv", carried)
     options = "--from 2027-01-11 --to 2027-01-20 --recover 80"
-    expect run_command("payout small.csv whole.csv next.csv {options}") == CommandResult { stdout }
+    expect run_command("payout small-chart.csv three-weeks-milk.csv next.csv {options}")
+      == CommandResult { stdout }
   })
 }
 
 test "carry uses the terms and the share, and keeps its heading when all is cleared"
     with scenarios {
-  command = "carry chart.csv milk.csv dues.csv --recover 100"
+  command = "carry sample-chart.csv sample-milk.csv dues.csv --recover 100"
   with_tool(() => {
     write_file("dues.csv", "{dues_header}2027-01-01,Asha Patil,Feed,449.90")
-    expect run_command("{command} --terms terms.csv")
+    expect run_command("{command} --terms sample-terms.csv")
       == CommandResult { stdout: "{dues_header}2027-01-01,Asha Patil,Feed,4.05\n" }
     expect run_command(command) == CommandResult { stdout: dues_header }
   })
@@ -748,43 +774,42 @@ test "with dues, a statement ends with what was recovered and what's left" with 
     To pay Rs 132.00. Still owed Rs 0.00.
 
     """
-  options = "--dues dues.csv --from 2027-01-01 --to 2027-01-10"
+  options = "--dues three-weeks-dues.csv --from 2027-01-01 --to 2027-01-10"
   with_tool(() => {
-    expect run_command("statements small.csv whole.csv {options}") == CommandResult { stdout }
+    expect run_command("statements small-chart.csv three-weeks-milk.csv {options}")
+      == CommandResult { stdout }
   })
 }
 
 test "a farmer who only owes has no page" with scenarios {
   with_tool(() => {
-    expect not run_command("statements small.csv whole.csv --dues dues.csv").stdout.contains("Om")
-    expect run_command("statements small.csv whole.csv --dues dues.csv --from 2028-01-01")
-      == CommandResult { stdout: "No deliveries.\n" }
+    expect not run_command(
+      "statements small-chart.csv three-weeks-milk.csv --dues three-weeks-dues.csv"
+    ).stdout.contains("Om")
+    expect run_command(
+      "statements small-chart.csv three-weeks-milk.csv --dues three-weeks-dues.csv --from 2028-01-01"
+    ) == CommandResult { stdout: "No deliveries.\n" }
   })
 }
 
 test "an item can't control the terminal or add a line to a statement" with scenarios {
   with_tool(() => {
     write_file("odd.csv", "{dues_header}2027-01-01,Asha,A\x1b[2J\x0bB,500\n")
-    expect run_command("statements small.csv whole.csv --dues odd.csv --recover 10").stdout
-      .contains("Rs 61.20 for A\u{fffd}[2J\u{fffd}B of 2027-01-01, leaving Rs 438.80.\n")
+    expect run_command(
+      "statements small-chart.csv three-weeks-milk.csv --dues odd.csv --recover 10"
+    ).stdout.contains("Rs 61.20 for A\u{fffd}[2J\u{fffd}B of 2027-01-01, leaving Rs 438.80.\n")
   })
 }
 
 test "a statement's share needs exactly one file of dues" with scenarios {
   with_tool(() => {
-    expect run_command("statements small.csv whole.csv --recover 50")
+    expect run_command("statements small-chart.csv three-weeks-milk.csv --recover 50")
       == refusal("--recover needs --dues (see --help)")
-    expect run_command("statements small.csv whole.csv --dues dues.csv --dues dues.csv")
-      == refusal("--dues was given twice (see --help)")
+    expect run_command(
+      "statements small-chart.csv three-weeks-milk.csv --dues three-weeks-dues.csv --dues three-weeks-dues.csv"
+    ) == refusal("--dues was given twice (see --help)")
   })
 }
-
-// Each of these is followed by the name of a dues file.
-const dues_commands: List<Text> = [
-  "payout small.csv whole.csv",
-  "carry small.csv whole.csv",
-  "statements small.csv whole.csv --dues",
-]
 
 test "a bad due is refused, whatever its date" with scenarios {
   with_tool(() => {
@@ -802,8 +827,8 @@ test "farmers whose names are lost or dittoed aren't paid or charged as one" wit
   date = each("2026-01-01", "2027-01-01", "2027-02-01")
   days = "--from 2027-01-01 --to 2027-01-10"
   with_tool(() => {
-    write_file("lost.csv", "{header}2027-01-01,Asha,10,4.1,29.5\n{date},{name},10,4.1,29.5\n")
-    expect run_command("pay chart.csv lost.csv {days}")
+    write_file("lost.csv", "{milk_header}2027-01-01,Asha,10,4.1,29.5\n{date},{name},10,4.1,29.5\n")
+    expect run_command("pay sample-chart.csv lost.csv {days}")
       == refusal("lost.csv: farmer: {problem}, on line 3")
 
     write_file("dues.csv", "{dues_header}2027-01-01,Asha,Feed,100\n{date},{name},Vet,60\n")
@@ -824,7 +849,7 @@ test "a bad or repeated share is refused" with scenarios {
     ("50 --recover 50", "--recover was given twice"),
   )
   with_tool(() => {
-    expect run_command("{each(dues_commands)} dues.csv --recover {share}")
+    expect run_command("{each(dues_commands)} three-weeks-dues.csv --recover {share}")
       == refusal("{problem} (see --help)")
   })
 }
@@ -839,15 +864,20 @@ test "dues that are too large to add up are refused, but only once they're owed"
   })
 }
 
-// Asha earns Rs 170, and Ravi Rs 680.
-fn with_small_earner(scene: fn()) {
+// Runs a scene with these rows in milk.csv and dues.csv. By its chart.csv, a litre at CLR 30 earns
+// Rs 34 from fat 4.0, Rs 32 from fat 3.5, and nothing below that.
+fn with_payday(milk_rows: Str, dues_rows: Str, scene: fn()) {
   with_tool(() => {
     write_file("chart.csv", "fat/snf,8.0,8.5\n3.5,30.00,32.00\n4.0,32.00,34.00\n")
-    write_file("milk.csv", "{header}2027-01-02,Asha,5,4.0,30\n2027-01-02,Ravi,20,4.0,30\n")
-    write_file("dues.csv", "{dues_header}2026-12-20,Asha,Feed,400\n2026-12-22,Ravi,Advance,500\n")
+    write_file("milk.csv", milk_header + milk_rows)
+    write_file("dues.csv", dues_header + dues_rows)
     scene()
   })
 }
+
+// Asha earns Rs 170, and Ravi Rs 680.
+const small_and_large_can = "2027-01-02,Asha,5,4.0,30\n2027-01-02,Ravi,20,4.0,30\n"
+const feed_and_advance = "2026-12-20,Asha,Feed,400\n2026-12-22,Ravi,Advance,500\n"
 
 test "a small earner is spared, and the others go on repaying" with scenarios {
   stdout = """
@@ -857,7 +887,7 @@ test "a small earner is spared, and the others go on repaying" with scenarios {
     Total   850.00  900.00     340.00  510.00      560.00
 
     """
-  with_small_earner(() => {
+  with_payday(small_and_large_can, feed_and_advance, () => {
     expect run_command("payout chart.csv milk.csv dues.csv --spare 200") == CommandResult { stdout }
   })
 }
@@ -879,7 +909,7 @@ test "a spared farmer's statement shows that nothing was recovered" with scenari
     To pay Rs 340.00. Still owed Rs 160.00.
 
     """
-  with_small_earner(() => {
+  with_payday(small_and_large_can, feed_and_advance, () => {
     expect run_command("statements chart.csv milk.csv --dues dues.csv --spare 200")
       == CommandResult { stdout }
   })
@@ -930,9 +960,7 @@ test "sparing goes by the whole period's earnings, and the dues are carried whol
 
     """
   given = "chart.csv milk.csv dues.csv --from 2027-01-01 --to 2027-01-10 --spare 170"
-  with_small_earner(() => {
-    write_file("milk.csv", "{header}{register}")
-    write_file("dues.csv", "{dues_header}{rows}")
+  with_payday(register, rows, () => {
     expect run_command("payout {given}") == CommandResult { stdout }
     expect run_command("carry {given}") == CommandResult { stdout: carried }
   })
@@ -958,9 +986,10 @@ test "a name's apostrophe or final non-joiner doesn't split a farmer" with scena
 
     """
   with_tool(() => {
-    write_file("milk.csv", "{header}{register}")
+    write_file("milk.csv", "{milk_header}{register}")
     write_file("dues.csv", "{dues_header}{rows}")
-    expect run_command("carry chart.csv milk.csv dues.csv --spare 200") == CommandResult { stdout }
+    expect run_command("carry sample-chart.csv milk.csv dues.csv --spare 200")
+      == CommandResult { stdout }
   })
 }
 
@@ -973,9 +1002,9 @@ test "sparing goes by what's earned after the terms, whatever the share" with sc
 
     """
   options = "--terms terms.csv --recover 80 --spare 168.50"
-  with_small_earner(() => {
-    write_file("milk.csv", "{header}2027-01-02,Asha,5,4.0,30\n2027-01-02,Ravi,40,4.0,30\n")
-    write_file("dues.csv", "{dues_header}2026-12-20,Asha,Feed,400\n2026-12-22,Ravi,Advance,2000\n")
+  register = "2027-01-02,Asha,5,4.0,30\n2027-01-02,Ravi,40,4.0,30\n"
+  rows = "2026-12-20,Asha,Feed,400\n2026-12-22,Ravi,Advance,2000\n"
+  with_payday(register, rows, () => {
     write_file("terms.csv", "{terms_header}Chilling,deduction,0.30,,\n")
     expect run_command("payout chart.csv milk.csv dues.csv {options}") == CommandResult { stdout }
   })
@@ -989,23 +1018,23 @@ test "better milk that earns just over the spared amount isn't paid less" with s
     Total   396.00  900.00       4.00  392.00      896.00
 
     """
-  with_small_earner(() => {
-    write_file("milk.csv", "{header}2027-01-02,Asha,6,3.9,30\n2027-01-02,Ravi,6,4.0,30\n")
+  register = "2027-01-02,Asha,6,3.9,30\n2027-01-02,Ravi,6,4.0,30\n"
+  with_payday(register, feed_and_advance, () => {
     expect run_command("payout chart.csv milk.csv dues.csv --spare 200") == CommandResult { stdout }
   })
 }
 
 test "a farmer whose milk earned nothing is only noted as spared with the option" with scenarios {
   (option, ending) = each(("", "1 delivery"), (" --spare 0", "1 delivery, spared"))
-  with_small_earner(() => {
-    write_file("milk.csv", "{header}2027-01-02,Asha,5,3.0,30\n")
+  register = "2027-01-02,Asha,5,3.0,30\n"
+  with_payday(register, feed_and_advance, () => {
     expect run_command("payout chart.csv milk.csv dues.csv{option}").stdout.lines()[1]
       == "Asha      0.00  400.00       0.00    0.00      400.00  no rate for {ending}"
   })
 }
 
 test "a share of 0 doesn't change who's noted as spared" with scenarios {
-  with_small_earner(() => {
+  with_payday(small_and_large_can, feed_and_advance, () => {
     stdout = run_command("payout chart.csv milk.csv dues.csv --recover 0 --spare 200").stdout
     expect stdout.lines().map(line => line.ends_with("spared")) == [false, true, false, false]
   })
@@ -1022,14 +1051,14 @@ test "a bad or repeated amount to spare is refused" with scenarios {
     ("200 --spare 200", "--spare was given twice"),
   )
   with_tool(() => {
-    expect run_command("{each(dues_commands)} dues.csv --spare {amount}")
+    expect run_command("{each(dues_commands)} three-weeks-dues.csv --spare {amount}")
       == refusal("{problem} (see --help)")
   })
 }
 
 test "a statement can't spare anyone without dues" with scenarios {
   with_tool(() => {
-    expect run_command("statements small.csv whole.csv --spare {each(0, 200)}")
+    expect run_command("statements small-chart.csv three-weeks-milk.csv --spare {each(0, 200)}")
       == refusal("--spare needs --dues (see --help)")
   })
 }
@@ -1040,8 +1069,8 @@ test "the chart's fault comes first, then the terms', the deliveries' and the du
     each(("pay", ""), ("statements", " --dues d"), ("payout", " d"), ("carry", " d"))
   (files, missing) = each(
     ("a c --terms b", "a"),
-    ("chart.csv c --terms b", "b"),
-    ("chart.csv c --terms terms.csv", "c"),
+    ("sample-chart.csv c --terms b", "b"),
+    ("sample-chart.csv c --terms sample-terms.csv", "c"),
   )
   with_tool(() => {
     expect run_command("{command} {files}{dues_file}")
@@ -1052,10 +1081,10 @@ test "the chart's fault comes first, then the terms', the deliveries' and the du
 test "only payout reports bad dues before milk that can't be priced" with scenarios {
   too_large = refusal("an amount is too large to count in paise")
   with_tool(() => {
-    write_file("huge.csv", "{header}2027-01-01,A,90000000000000000,4,28\n")
-    expect run_command("payout chart.csv huge.csv x") == refusal("x: no such file or folder")
-    expect run_command("carry chart.csv huge.csv x") == too_large
-    expect run_command("statements chart.csv huge.csv --dues x") == too_large
+    write_file("huge.csv", "{milk_header}2027-01-01,A,90000000000000000,4,28\n")
+    expect run_command("payout sample-chart.csv huge.csv x") == refusal("x: no such file or folder")
+    expect run_command("carry sample-chart.csv huge.csv x") == too_large
+    expect run_command("statements sample-chart.csv huge.csv --dues x") == too_large
   })
 }
 
