@@ -1,11 +1,12 @@
-// These tests run the real main on a simulated machine.
+// Runs the real main on a simulated machine. The tests in commands/, which has a file for each
+// subject, share the files and helpers that are here.
 import server/scenarios { CommandResult, run_command, start_command, write_file }
 
-const milk_header = "date,farmer,litres,fat,clr\n"
+pub const milk_header = "date,farmer,litres,fat,clr\n"
 const dues_header = "date,farmer,item,amount\n"
-const terms_header = "name,kind,per_litre,measure,threshold\n"
+pub const terms_header = "name,kind,per_litre,measure,threshold\n"
 
-const sample_chart: [u8] = embed "../sample/chart.csv"
+pub const sample_chart: [u8] = embed "../sample/chart.csv"
 const sample_milk: [u8] = embed "../sample/deliveries.csv"
 const sample_terms: [u8] = embed "../sample/terms.csv"
 
@@ -34,7 +35,7 @@ const three_weeks_dues = """
   """
 
 // The machine starts with these files, which no test overwrites. A test writes any others itself.
-fn with_tool(scene: fn()) {
+pub fn with_tool(scene: fn()) {
   scenarios.run(
     main,
     autostart: false,
@@ -61,69 +62,6 @@ fn refusal(message: Str) -> CommandResult {
   CommandResult { exit_code: 2, stderr: "milk-chart: {message}\n" }
 }
 
-test "an audit lists each fault with its repair" with scenarios {
-  stdout = """
-    Fat  SNF  Fault      Rate  Repair  Because
-    3.0  8.0  gap           -       -  no poorer milk has a rate
-    3.8  8.7  reversal  32.30   32.70  fat 3.8, SNF 8.5 earns 32.70
-    4.5  8.5  gap           -   35.20  fat 4.5, SNF 8.3 earns 35.20
-    5.0  9.0  reversal  35.90   38.60  fat 5.0, SNF 8.7 earns 38.60
-
-    2 reversals and 2 gaps. The smallest repair raises 3 cells.
-
-    """
-  with_tool(() => {
-    expect run_command("audit sample-chart.csv") == CommandResult { exit_code: 1, stdout }
-  })
-}
-
-test "a repaired chart passes the audit" with scenarios {
-  stdout = """
-    fat/snf,8.0,8.3,8.5,8.7,9.0
-    3.0,,28.60,29.20,29.80,30.70
-    3.5,29.90,30.80,31.40,32.00,32.90
-    3.8,31.20,32.10,32.70,32.70,34.20
-    4.1,32.50,33.40,34.00,34.60,35.50
-    4.5,34.30,35.20,35.20,36.40,37.30
-    5.0,36.50,37.40,38.00,38.60,38.60
-    6.0,40.90,41.80,42.40,43.00,43.90
-
-    """
-  with_tool(() => {
-    expect run_command("repair sample-chart.csv") == CommandResult { stdout }
-    write_file("repaired.csv", stdout)
-    again = run_command("audit repaired.csv")
-    expect again.exit_code == 0
-    expect again.stdout.ends_with("0 reversals and 1 gap. The smallest repair raises 0 cells.\n")
-  })
-}
-
-test "a saved repair pays the same new amounts, and needs no more repair" with scenarios {
-  stdout = """
-    Farmer        Litres   Old Rs   New Rs  Change
-    Asha Patil     13.50   441.45   445.85   +4.40
-    Ravi Jadhav    22.00   902.00   917.40  +15.40
-    Meena Shinde    8.75   296.75   297.31   +0.56
-    Ganesh More    15.50   239.20   228.80  -10.40  no rate for 1 delivery
-    Total          59.75  1879.40  1889.36   +9.96
-
-    """
-  with_tool(() => {
-    saved = run_command("repair sample-chart.csv").stdout
-    write_file("saved.csv", saved)
-    expect run_command("pay saved.csv sample-milk.csv --terms sample-terms.csv")
-      == CommandResult { stdout }
-    expect run_command("repair saved.csv") == CommandResult { stdout: saved }
-  })
-}
-
-test "equal rates aren't a reversal" with scenarios {
-  with_tool(() => {
-    write_file("flat.csv", ",8,9\n4,30,30\n5,30,30\n")
-    expect run_command("audit flat.csv") == CommandResult { stdout: "No gaps or reversals.\n" }
-  })
-}
-
 test "a chart that can't be read is refused, with the place" with scenarios {
   with_tool(() => {
     write_file("order.csv", ",8\n4,30\n3,29\n")
@@ -135,66 +73,6 @@ test "a chart that can't be read is refused, with the place" with scenarios {
   })
 }
 
-test "each farmer's two payments are printed" with scenarios {
-  stdout = """
-    Farmer        Litres   Old Rs   New Rs   Change
-    Asha Patil     13.50   438.64   445.85    +7.21
-    Ravi Jadhav    22.00   875.00   917.40   +42.40
-    Meena Shinde    8.75   147.15   297.31  +150.16
-    Ganesh More    15.50   239.20   228.80   -10.40  no rate for 1 delivery
-    Total          59.75  1699.99  1889.36  +189.37
-
-    Repaired cells add Rs 181.31 to the new total, on 3 deliveries. Run audit to see them.
-
-    """
-  with_tool(() => {
-    expect run_command("pay sample-chart.csv sample-milk.csv --terms sample-terms.csv")
-      == CommandResult { stdout }
-  })
-}
-
-test "a slip in the chart isn't paid for without a word" with scenarios {
-  stdout = """
-    Farmer        Litres   Old Rs    New Rs     Change
-    Asha Patil     13.50   438.64   3861.00   +3422.36
-    Ravi Jadhav    22.00   875.00   6292.00   +5417.00
-    Meena Shinde    8.75   147.15   2502.50   +2355.35
-    Ganesh More    15.50   239.20    239.20       0.00  no rate for 1 delivery
-    Total          59.75  1699.99  12894.70  +11194.71
-
-    Repaired cells add Rs 11186.25 to the new total, on 6 deliveries. Run audit to see them.
-
-    """
-  with_tool(() => {
-    write_file("slip.csv", sample_chart.replace("28.60", "286.0"))
-    expect run_command("pay slip.csv sample-milk.csv") == CommandResult { stdout }
-  })
-}
-
-test "a repaired cell is pointed out even if deductions take all that it adds" with scenarios {
-  stdout = """
-    Farmer  Litres  Old Rs  New Rs   Change
-    Asha      7.00  226.09    0.00  -226.09
-    Total     7.00  226.09    0.00  -226.09
-
-    Repaired cells add Rs 0.00 to the new total, on 1 delivery. Run audit to see them.
-
-    """
-  with_tool(() => {
-    write_file("sour.csv", "{terms_header}Sour milk,deduction,40,,\n")
-    write_file("one.csv", "{milk_header}2027-01-01,Asha,7,3.9,30.5\n")
-    expect run_command("pay sample-chart.csv one.csv --terms sour.csv") == CommandResult { stdout }
-  })
-}
-
-test "a gap that's filled with a rate of 0 is a repaired cell" with scenarios {
-  with_tool(() => {
-    write_file("zero.csv", ",8\n3,0\n4,\n")
-    write_file("one.csv", "{milk_header}2027-01-01,Asha,2,4,28\n")
-    expect run_command("pay zero.csv one.csv").stdout.contains("Rs 0.00 to the new total, on 1 ")
-  })
-}
-
 test "a row of commas at the top of each file changes nothing" with scenarios {
   with_tool(() => {
     stdout =
@@ -203,49 +81,6 @@ test "a row of commas at the top of each file changes nothing" with scenarios {
     write_file("milk.csv", concat(["\u{feff},,,,\r\n", sample_milk]))
     write_file("terms.csv", concat([",,,,\r\n", sample_terms]))
     expect run_command("statements chart.csv milk.csv --terms terms.csv")
-      == CommandResult { stdout }
-  })
-}
-
-test "a statement shows how each delivery was priced" with scenarios {
-  register = """
-    2027-01-01,Asha,6.5,4.1,29.5
-    2027-01-01,Ganesh,7.5,2.8,26
-    2027-01-02,asha,4.25,4.5,29
-    """
-  stdout = """
-    Asha
-    Date        Litres  Fat    SNF  Chart  Plus  Less   Rate  New Rs  Old Rs  Notes
-    2027-01-01    6.50  4.1  8.596  34.00  0.00  0.30  33.70  219.05  212.55  old lookup missed the band, Chilling
-    2027-01-02    4.25  4.5  8.555  35.20  0.75  0.30  35.65  151.51    0.00  repaired cell, Chilling, Rich milk
-    Total        10.75                                        370.56  212.55
-
-    Ganesh
-    Date        Litres  Fat    SNF  Chart  Plus  Less  Rate  New Rs  Old Rs  Notes
-    2027-01-01    7.50  2.8  7.448      -  0.00  0.00  0.00    0.00    0.00  no rate for this milk
-    Total         7.50                                         0.00    0.00
-
-    """
-  with_tool(() => {
-    write_file("few.csv", "{milk_header}{register}")
-    expect run_command("statements sample-chart.csv few.csv --terms sample-terms.csv")
-      == CommandResult { stdout }
-  })
-}
-
-test "a row adds up by hand when its deductions are cut short" with scenarios {
-  center_terms = "{terms_header}Fine,deduction,50,snf,8.5\nCan,incentive,1,,\n"
-  stdout = """
-    Asha
-    Date        Litres  Fat  SNF  Chart  Plus   Less  Rate  New Rs  Old Rs  Notes
-    2027-01-01    2.00  4.0  8.2  31.20  1.00  32.20  0.00    0.00   62.40  Fine, Can
-    Total         2.00                                        0.00   62.40
-
-    """
-  with_tool(() => {
-    write_file("fine.csv", center_terms)
-    write_file("one.csv", "{milk_header}2027-01-01,Asha,2,4,28\n")
-    expect run_command("statements sample-chart.csv one.csv --terms fine.csv")
       == CommandResult { stdout }
   })
 }
@@ -275,15 +110,6 @@ test "a name that's pasted from a phone is the same farmer as one that's typed" 
   with_tool(() => {
     write_file("pasted.csv", "{milk_header}{register}")
     expect run_command("pay sample-chart.csv pasted.csv") == CommandResult { stdout }
-  })
-}
-
-test "an empty register comes to nothing" with scenarios {
-  stdout = "Farmer  Litres  Old Rs  New Rs  Change\nTotal     0.00    0.00    0.00    0.00\n"
-  with_tool(() => {
-    write_file("empty.csv", milk_header)
-    expect run_command("pay sample-chart.csv empty.csv") == CommandResult { stdout }
-    expect run_command("statements sample-chart.csv empty.csv").stdout == "No deliveries.\n"
   })
 }
 
