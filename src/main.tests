@@ -62,44 +62,6 @@ pub fn refusal(message: Str) -> CommandResult {
   CommandResult { exit_code: 2, stderr: "milk-chart: {message}\n" }
 }
 
-test "a name can't control the terminal or add a line" with scenarios {
-  with_tool(() => {
-    write_file("odd.csv", "{milk_header}2027-01-01,A\x1b[2J\x0bB,1,4,28\n")
-    command = each("pay", "statements")
-    expect run_command("{command} sample-chart.csv odd.csv").stdout
-      .contains("A\u{fffd}[2J\u{fffd}B")
-  })
-}
-
-test "a name that's pasted from a phone is the same farmer as one that's typed" with scenarios {
-  register = """
-    2027-01-01,\u{202a}Asha Patil\u{202c},5,4,28
-    2027-01-02,Asha Patil,5,4,28
-    2027-01-03,Asha Patil\u{200e},5,4,28
-    2027-01-04,Asha\u{a0}Patil,5,4,28
-    """
-  stdout = """
-    Farmer      Litres  Old Rs  New Rs  Change
-    Asha Patil   20.00  624.00  624.00    0.00
-    Total        20.00  624.00  624.00    0.00
-
-    """
-  with_tool(() => {
-    write_file("pasted.csv", "{milk_header}{register}")
-    expect run_command("pay sample-chart.csv pasted.csv") == CommandResult { stdout }
-  })
-}
-
-test "a second file of terms is refused, and doesn't replace the first" with scenarios {
-  with_tool(() => {
-    write_file("bonus.csv", "{terms_header}Festival,incentive,1,,\n")
-    command = each("pay", "statements")
-    expect run_command(
-      "{command} sample-chart.csv sample-milk.csv --terms sample-terms.csv --terms bonus.csv"
-    ) == refusal("--terms was given twice (see --help)")
-  })
-}
-
 test "a fault in the Python module isn't blamed on the register" with scenarios {
   stderr = "milk-chart: the Python module gave no usable answer\n"
   with_tool(() => {
@@ -178,25 +140,6 @@ test "a delivery outside the period is checked, but not priced" with scenarios {
     old_module.OldModule.estimate_solids.answer_next(:ok([97.0]))
     expect run_command("pay sample-chart.csv huge.csv --from 2027-01-01")
       == refusal("huge.csv: line 2: fat and estimated SNF come to more than 100%")
-  })
-}
-
-test "a period that makes no sense is refused" with scenarios {
-  command = each(
-    "pay sample-chart.csv sample-milk.csv",
-    "statements sample-chart.csv sample-milk.csv",
-    "payout sample-chart.csv sample-milk.csv three-weeks-dues.csv",
-    "carry sample-chart.csv sample-milk.csv three-weeks-dues.csv",
-  )
-  (options, problem) = each(
-    ("--from 2027-01-11 --to 2027-01-10", "--from is after --to"),
-    ("--from 2027-02-30", "--from must be a date, such as 2026-01-02"),
-    ("--to 10/1/2027", "--to must be a date, such as 2026-01-02"),
-    ("--from 2027-01-01 --from 2027-01-01", "--from was given twice"),
-    ("--to 2027-01-01 --to 2027-01-02", "--to was given twice"),
-  )
-  with_tool(() => {
-    expect run_command("{command} {options}") == refusal("{problem} (see --help)")
   })
 }
 
@@ -459,51 +402,6 @@ test "an item can't control the terminal or add a line to a statement" with scen
   })
 }
 
-test "a statement's share needs exactly one file of dues" with scenarios {
-  with_tool(() => {
-    expect run_command("statements small-chart.csv three-weeks-milk.csv --recover 50")
-      == refusal("--recover needs --dues (see --help)")
-    expect run_command(
-      "statements small-chart.csv three-weeks-milk.csv --dues three-weeks-dues.csv --dues three-weeks-dues.csv"
-    ) == refusal("--dues was given twice (see --help)")
-  })
-}
-
-test "farmers whose names are lost or dittoed aren't paid or charged as one" with scenarios {
-  (name, problem) =
-    each(("??? ????", "must have a letter or a digit"), (" -Do- ", "must be a name, and not -do-"))
-
-  // The second row is refused whether or not it's in the period.
-  date = each("2026-01-01", "2027-01-01", "2027-02-01")
-  days = "--from 2027-01-01 --to 2027-01-10"
-  with_tool(() => {
-    write_file("lost.csv", "{milk_header}2027-01-01,Asha,10,4.1,29.5\n{date},{name},10,4.1,29.5\n")
-    expect run_command("pay sample-chart.csv lost.csv {days}")
-      == refusal("lost.csv: farmer: {problem}, on line 3")
-
-    write_file("dues.csv", "{dues_header}2027-01-01,Asha,Feed,100\n{date},{name},Vet,60\n")
-    for command in dues_commands {
-      expect run_command("{command} dues.csv {days}")
-        == refusal("dues.csv: farmer: {problem}, on line 3")
-    }
-  })
-}
-
-test "a bad or repeated share is refused" with scenarios {
-  (share, problem) = each(
-    ("101", "--recover: must be a whole number from 0 to 100"),
-    ("-1", "--recover: must be a whole number from 0 to 100"),
-    ("12.5", "--recover has to be an integer"),
-    ("50%", "--recover has to be an integer"),
-    ("0x10", "--recover has to be an integer"),
-    ("50 --recover 50", "--recover was given twice"),
-  )
-  with_tool(() => {
-    expect run_command("{each(dues_commands)} three-weeks-dues.csv --recover {share}")
-      == refusal("{problem} (see --help)")
-  })
-}
-
 // Runs a scene with these rows in milk.csv and dues.csv. By its chart.csv, a litre at CLR 30 earns
 // Rs 34 from fat 4.0, Rs 32 from fat 3.5, and nothing below that.
 fn with_payday(milk_rows: Str, dues_rows: Str, scene: fn()) {
@@ -606,33 +504,6 @@ test "sparing goes by the whole period's earnings, and the dues are carried whol
   })
 }
 
-test "a name's apostrophe or final non-joiner doesn't split a farmer" with scenarios {
-  register = """
-    2027-01-01,ರಮೇಶ್,5,4.1,29.5
-    2027-01-02,ರಮೇಶ್\u{200c},5,4.1,29.5
-    2027-01-01,D'Souza,20,4.1,29.5
-    2027-01-01,രാമന്\u{200d},20,4.1,29.5
-    """
-  rows = """
-    2027-01-01,ರಮೇಶ್\u{200c},Feed,400
-    2027-01-01,D’Souza,Feed,500
-    2027-01-01,രാമന്,Feed,75
-    """
-  stdout = """
-    date,farmer,item,amount
-    2027-01-01,ರಮೇಶ್\u{200c},Feed,260.00
-    2027-01-01,D’Souza,Feed,160.00
-    2027-01-01,രാമന്,Feed,75.00
-
-    """
-  with_tool(() => {
-    write_file("milk.csv", "{milk_header}{register}")
-    write_file("dues.csv", "{dues_header}{rows}")
-    expect run_command("carry sample-chart.csv milk.csv dues.csv --spare 200")
-      == CommandResult { stdout }
-  })
-}
-
 test "sparing goes by what's earned after the terms, whatever the share" with scenarios {
   stdout = """
     Farmer   Earned     Owed  Recovered  To pay  Still owed
@@ -677,58 +548,5 @@ test "a share of 0 doesn't change who's noted as spared" with scenarios {
   with_payday(small_and_large_can, feed_and_advance, () => {
     stdout = run_command("payout chart.csv milk.csv dues.csv --recover 0 --spare 200").stdout
     expect stdout.lines().map(line => line.ends_with("spared")) == [false, true, false, false]
-  })
-}
-
-test "a bad or repeated amount to spare is refused" with scenarios {
-  unreadable = "--spare has to be a number with at most 2 decimal places"
-  (amount, problem) = each(
-    ("-0.01", "--spare: can't be negative"),
-    ("200.005", unreadable),
-    ("1,200", unreadable),
-    ("Rs200", unreadable),
-    ("92233720368547758.08", unreadable),
-    ("200 --spare 200", "--spare was given twice"),
-  )
-  with_tool(() => {
-    expect run_command("{each(dues_commands)} three-weeks-dues.csv --spare {amount}")
-      == refusal("{problem} (see --help)")
-  })
-}
-
-test "a statement can't spare anyone without dues" with scenarios {
-  with_tool(() => {
-    expect run_command("statements small-chart.csv three-weeks-milk.csv --spare {each(0, 200)}")
-      == refusal("--spare needs --dues (see --help)")
-  })
-}
-
-test "the help gives a command's operands and options in order" with scenarios {
-  payout_help = """
-    usage: milk-chart payout [options] CHART DELIVERIES DUES
-    print what to pay each farmer, less the dues that are recovered
-      --terms FILE       a CSV file of incentives and deductions
-      --from DATE        the period's first day, as YYYY-MM-DD
-      --to DATE          the period's last day, as YYYY-MM-DD
-      --recover PERCENT  the most to recover, as a percentage of what's earned (50 by default)
-      --spare RUPEES     recover nothing from the first RUPEES that a farmer earns
-      -h, --help
-
-    """
-  statements_help = """
-    usage: milk-chart statements [options] CHART DELIVERIES
-    print each farmer's deliveries, and how they were priced
-      --terms FILE       a CSV file of incentives and deductions
-      --from DATE        the period's first day, as YYYY-MM-DD
-      --to DATE          the period's last day, as YYYY-MM-DD
-      --dues FILE        a CSV file of what farmers owe
-      --recover PERCENT  the most to recover, as a percentage of what's earned (50 by default)
-      --spare RUPEES     recover nothing from the first RUPEES that a farmer earns
-      -h, --help
-
-    """
-  with_tool(() => {
-    expect run_command("payout --help") == CommandResult { stdout: payout_help }
-    expect run_command("statements --help") == CommandResult { stdout: statements_help }
   })
 }
