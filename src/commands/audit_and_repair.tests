@@ -64,3 +64,49 @@ test "a saved repair pays the same new amounts, and needs no more repair" with s
     expect run_command("repair saved.csv") == CommandResult { stdout: saved }
   })
 }
+
+test "a corner of two lines is only a label, and a fine edge survives a repair" with scenarios {
+  after_corner = ",8,8.5,9\n3.5,,31,32\n4,30,,31.99\n4.125,29.5,33,33\n"
+  faults = """
+      Fat  SNF  Fault      Rate  Repair  Because
+      3.5  8.0  gap           -       -  no poorer milk has a rate
+      4.0  8.5  gap           -   31.00  fat 3.5, SNF 8.5 earns 31.00
+      4.0  9.0  reversal  31.99   32.00  fat 3.5, SNF 9.0 earns 32.00
+    4.125  8.0  reversal  29.50   30.00  fat 4.0, SNF 8.0 earns 30.00
+
+    2 reversals and 2 gaps. The smallest repair raises 3 cells.
+
+    """
+  repaired = """
+    fat/snf,8.0,8.5,9.0
+    3.5,,31.00,32.00
+    4.0,30.00,31.00,32.00
+    4.125,30.00,33.00,33.00
+
+    """
+  with_tool(() => {
+    write_file("chart.csv", each("fat/snf", "\"SNF across\nfat down\"") + after_corner)
+    expect run_command("audit chart.csv") == CommandResult { exit_code: 1, stdout: faults }
+    expect run_command("repair chart.csv") == CommandResult { stdout: repaired }
+  })
+}
+
+test "a gap that can't be repaired is listed, but passes the audit" with scenarios {
+  prices = """
+    fat/snf,8.0,8.5,9.0
+    3.5,,31.00,32.00
+    4.0,30.00,31.00,32.00
+    4.125,30.00,33.00,33.00
+    """
+  stdout = """
+    Fat  SNF  Fault  Rate  Repair  Because
+    3.5  8.0  gap       -       -  no poorer milk has a rate
+
+    0 reversals and 1 gap. The smallest repair raises 0 cells.
+
+    """
+  with_tool(() => {
+    write_file("chart.csv", prices)
+    expect run_command("audit chart.csv") == CommandResult { stdout }
+  })
+}

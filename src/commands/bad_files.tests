@@ -16,6 +16,15 @@ test "a chart that can't be read is refused, with the place" with scenarios {
   })
 }
 
+test "stray quotes can't hide a chart's row in its corner" with scenarios {
+  with_tool(() => {
+    write_file("joined.csv", "\"fat,8,9\n3\",28,29\n4,30,31\n")
+    expect run_command("repair joined.csv") == refusal(
+      "joined.csv: line 1: a quote that's closed on a later line joins two rows into one"
+    )
+  })
+}
+
 test "a row of commas at the top of each file changes nothing" with scenarios {
   with_tool(() => {
     stdout =

@@ -113,3 +113,23 @@ test "a row adds up by hand when its deductions are cut short" with scenarios {
       == CommandResult { stdout }
   })
 }
+
+test "one delivery's deductions take nothing from another's" with scenarios {
+  register = "2027-01-01,Asha,2,4.0,28\n2027-01-01,Asha,0.5,4.0,30\n2027-01-02,Asha,3,3.4,30\n"
+  stdout = """
+    Asha
+    Date        Litres  Fat    SNF  Chart  Plus   Less   Rate  New Rs  Old Rs  Notes
+    2027-01-01    2.00  4.0    8.2  32.00  0.25  32.25   0.00    0.00   64.00  Watered, Can
+    2027-01-01    0.50  4.0    8.7  34.00  0.25   0.00  34.25   17.13   17.00  Can
+    2027-01-02    3.00  3.4  8.574      -  0.00   0.00   0.00    0.00    0.00  no rate for this milk
+    Total         5.50                                          17.13   81.00
+
+    """
+  with_tool(() => {
+    write_file("chart.csv", "fat/snf,8.0,8.5\n3.5,30.00,32.00\n4.0,32.00,34.00\n")
+    write_file("milk.csv", milk_header + register)
+    write_file("terms.csv", "{terms_header}Watered,deduction,50,snf,8.5\nCan,incentive,0.25,,\n")
+    expect run_command("statements chart.csv milk.csv --terms terms.csv")
+      == CommandResult { stdout }
+  })
+}

@@ -119,6 +119,15 @@ test "carry uses the terms and the share, and keeps its heading when all is clea
   })
 }
 
+test "without --to, even a due that's dated in the future is recovered" with scenarios {
+  with_tool(() => {
+    write_file("one.csv", "{milk_header}2027-01-02,Asha,10,4.0,30\n")
+    write_file("dues.csv", "{dues_header}2026-12-20,Asha,Feed,300\n2027-06-01,asha,Advance,40\n")
+    expect run_command("carry small-chart.csv one.csv dues.csv --recover 100")
+      == CommandResult { stdout: dues_header }
+  })
+}
+
 test "with dues, a statement ends with what was recovered and what's left" with scenarios {
   stdout = """
     Asha
@@ -168,5 +177,14 @@ test "an item can't control the terminal or add a line to a statement" with scen
     expect run_command(
       "statements small-chart.csv three-weeks-milk.csv --dues odd.csv --recover 10"
     ).stdout.contains("Rs 61.20 for A\u{fffd}[2J\u{fffd}B of 2027-01-01, leaving Rs 438.80.\n")
+  })
+}
+
+test "a farmer who owes has no page for milk from before the period" with scenarios {
+  with_tool(() => {
+    write_file("one.csv", "{milk_header}2027-01-02,Asha,10,4.0,30\n")
+    write_file("dues.csv", "{dues_header}2026-12-20,Asha,Feed,300\n")
+    expect run_command("statements small-chart.csv one.csv --dues dues.csv --from 2027-01-03")
+      == CommandResult { stdout: "No deliveries.\n" }
   })
 }

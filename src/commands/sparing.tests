@@ -135,6 +135,22 @@ test "better milk that earns just over the spared amount isn't paid less" with s
   })
 }
 
+test "with equal dues, a farmer repays nothing, the excess or the whole share" with scenarios {
+  register = "2027-01-02,Asha,6,3.9,30\n2027-01-02,Ravi,6,4.0,30\n2027-01-02,Meena,12,4.0,30\n"
+  rows = "2026-12-20,Asha,Feed,400\n2026-12-20,Ravi,Feed,400\n2026-12-20,Meena,Feed,400\n"
+  stdout = """
+    Farmer  Earned     Owed  Recovered  To pay  Still owed
+    Asha    192.00   400.00       0.00  192.00      400.00  spared
+    Ravi    204.00   400.00       4.00  200.00      396.00
+    Meena   408.00   400.00     204.00  204.00      196.00
+    Total   804.00  1200.00     208.00  596.00      992.00
+
+    """
+  with_payday(register, rows, () => {
+    expect run_command("payout chart.csv milk.csv dues.csv --spare 200") == CommandResult { stdout }
+  })
+}
+
 test "a farmer whose milk earned nothing is only noted as spared with the option" with scenarios {
   (option, ending) = each(("", "1 delivery"), (" --spare 0", "1 delivery, spared"))
   register = "2027-01-02,Asha,5,3.0,30\n"
