@@ -73,6 +73,11 @@ fn with_solids(line: Size, row: Row, estimate: F64) -> Delivery {
   if solids > 100 - fat { fail ImpossibleMilk { line } }
 
   milk = Milk { litres: row.litres, fat, solids }
-  farmer = names.tidied(row.farmer)
-  Delivery { date: row.date, farmer, farmer_key: names.key(farmer), clr: row.clr, milk }
+  Delivery {
+    date: row.date,
+    farmer: names.printed(row.farmer),
+    farmer_key: names.key(row.farmer),
+    clr: row.clr,
+    milk,
+  }
 }

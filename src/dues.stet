@@ -34,9 +34,9 @@ pub fn read(text: Str) -> List<Due> {
   records.read<Row>(text).map(((line, row)) => Due {
     line,
     date: row.date,
-    farmer: names.tidied(row.farmer),
+    farmer: names.printed(row.farmer),
     farmer_key: names.key(row.farmer),
-    item: names.tidied(row.item),
+    item: names.printed(row.item),
     amount: row.amount,
   })
 }

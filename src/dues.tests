@@ -72,9 +72,9 @@ fn check_carrying(date: time.Date, farmer: Str, item: Str, amount: Amount) {
   due = Due {
     line: 2,
     date,
-    farmer: names.tidied(farmer),
+    farmer: names.printed(farmer),
     farmer_key: names.key(farmer),
-    item: names.tidied(item),
+    item: names.printed(item),
     amount,
   }
 

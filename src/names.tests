@@ -155,6 +155,12 @@ test "neither the kind of apostrophe nor a non-joiner that ends a word splits a 
   for at, name in retyped { expect (name, others[at]) == (name, keys[at]) }
 }
 
+// `carry` writes the printed name, which has to match the farmer on the next payday.
+test "a name is the same farmer as it's typed and as it's printed" {
+  typed = endings(4).map(ending => "ರ{ending}")
+  expect farmer_keys(typed.map(name => printed(name))) == farmer_keys(typed)
+}
+
 test "another apostrophe or a final non-joiner doesn't let a term be charged twice" {
   (first, second) = each(("Farmer's fund", "Farmer’s fund"), ("ಸೆಸ್ 1", "ಸೆಸ್\u{200c} 1"))
   rows = "{first},deduction,1,,\n{second},deduction,1,,"
