@@ -134,7 +134,7 @@ pub fn Farmer.settle(self, policy: Policy) -> Account {
   Account { farmer: @name, farmer_key: @key, recoveries, balance }
 }
 
-spec fn paise_earned(prices: Chart, terms: [Term], cans: [Milk]) -> Int {
+spec fn paise_after_repair(prices: Chart, terms: [Term], cans: [Milk]) -> Int {
   cans.sum(milk => pricing.paise_due(repair.repaired(prices), terms, milk))
 }
 
@@ -149,8 +149,8 @@ pub proof fn better_milk_never_lowers_to_pay(
   better_cans: [Milk],
 ) {
   require poorer.dues == better.dues
-  require poorer.earned.units == paise_earned(prices, terms, poorer_cans)
-  require better.earned.units == paise_earned(prices, terms, better_cans)
+  require poorer.earned.units == paise_after_repair(prices, terms, poorer_cans)
+  require better.earned.units == paise_after_repair(prices, terms, better_cans)
   require poorer_cans.size == better_cans.size and every at, can in better_cans {
     poorer_cans[at].fat <= can.fat
       and poorer_cans[at].solids <= can.solids

@@ -77,19 +77,20 @@ pub fn settle(statements: [Statement], given: [Due], days: Period, policy: Polic
 
   // A payday is only refused if one of the center's totals is too large to hold.
   claim if fails {
-    paise_in(owed_in(days, given)) > Int.max_value() or paise_earned(statements) > Int.max_value()
+    paise_in(owed_in(days, given)) > Int.max_value()
+      or paise_on_statements(statements) > Int.max_value()
   }
 
   owed = given.filter(due => not days.ends_before(due.date))
   later = given.filter(due => days.ends_before(due.date))
-  prove owed == owed_in(days, given)
-  listed = farmers(statements, owed)
-  prove every farmer in listed { paise_in(farmer.dues) <= paise_in(owed) }
-  accounts = settle_each(listed, policy)
-  prove accounts.sum(each => each.balance.owed.units) == listed.sum(farmer => paise_in(farmer.dues))
-  prove accounts.sum(each => each.balance.earned.units) == listed.sum(farmer => farmer.earned.units)
+  accounts = settle_each(farmers(statements, owed), policy)
   totals = total(accounts)
   carried = carry(accounts, later)
+
+  // The claims about what's owed say `owed_in`, which picks the same dues in its own way.
+  prove owed == owed_in(days, given)
+
+  // This step is for the claim that no farmer's paisa is lost or taken twice.
   prove every each in accounts {
     paise_in(dues_of(each.farmer_key, given))
       == paise_in(dues_of(each.farmer_key, owed)) + paise_in(dues_of(each.farmer_key, later))
@@ -97,6 +98,7 @@ pub fn settle(statements: [Statement], given: [Due], days: Period, policy: Polic
     is_owed_or_later(each.farmer_key, given, days)
   }
 
+  // These two are for the claim that a spared farmer's dues are carried whole.
   prove every each in accounts {
     if each.balance.recovered == 0 {
       every due in dues_of(each.farmer_key, owed) { carried.has(due) }
@@ -106,40 +108,44 @@ pub fn settle(statements: [Statement], given: [Due], days: Period, policy: Polic
   }
 
   prove every due in given { owed.has(due) or carried.has(due) }
+
   Payday { accounts, totals, carried }
 }
 
+// Everyone who has a statement or owes something, each with that farmer's own dues.
 fn farmers(statements: [Statement], owed: [Due]) -> List<Farmer> {
   proved require have_own_farmers(statements)
-  claim follow(result, statements)
+  claim start_with_statements(result, statements)
   claim every at, farmer in result {
     every earlier in result[..at] { earlier.key != farmer.key }
   }
 
   claim every due in owed { result.any(farmer => farmer.key == due.farmer_key) }
   claim every farmer in result { farmer.dues == dues_of(farmer.key, owed) }
+  claim every farmer in result { paise_in(farmer.dues) <= paise_in(owed) }
   claim result.sum(farmer => paise_in(farmer.dues)) == paise_in(owed)
-  claim result.sum(farmer => farmer.earned.units) == paise_earned(statements)
+  claim result.sum(farmer => farmer.earned.units) == paise_on_statements(statements)
 
   var by_key = Map<Text, Farmer>()
   for at, statement in statements {
-    invariant by_key.size == at and follow(by_key.values(), statements[..at])
+    invariant by_key.size == at and start_with_statements(by_key.values(), statements[..at])
     invariant every known, farmer in by_key { farmer.key == known and farmer.dues.size == 0 }
-    invariant by_key.values().sum(farmer => farmer.earned.units) == paise_earned(statements[..at])
+    invariant by_key.values().sum(farmer => farmer.earned.units)
+      == paise_on_statements(statements[..at])
 
     key = statement.farmer_key()
     by_key[key] = Farmer { name: statement.farmer(), key, earned: statement.totals.new_amount }
   }
 
   for at, due in owed {
-    invariant follow(by_key.values(), statements)
+    invariant start_with_statements(by_key.values(), statements)
     invariant every earlier in owed[..at] { by_key.has(earlier.farmer_key) }
     invariant every known, farmer in by_key {
       farmer.key == known and farmer.dues == dues_of(known, owed[..at])
     }
 
     invariant by_key.values().sum(farmer => paise_in(farmer.dues)) == paise_in(owed[..at])
-    invariant by_key.values().sum(farmer => farmer.earned.units) == paise_earned(statements)
+    invariant by_key.values().sum(farmer => farmer.earned.units) == paise_on_statements(statements)
 
     key = due.farmer_key
     if edit by_key.get(key) is some(farmer) {
@@ -156,6 +162,11 @@ fn settle_each(listed: [Farmer], policy: Policy) -> List<Account> {
   claim if succeeds {
     result.size == listed.size
       and every at, farmer in listed { result[at] == farmer.settle(policy) }
+  }
+
+  claim if succeeds {
+    result.sum(each => each.balance.owed.units) == listed.sum(farmer => paise_in(farmer.dues))
+      and result.sum(each => each.balance.earned.units) == listed.sum(farmer => farmer.earned.units)
   }
 
   claim if fails {

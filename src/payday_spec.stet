@@ -11,6 +11,12 @@ pub spec fn have_own_farmers(statements: [Statement]) -> Bool {
   }
 }
 
+// Each statement's farmer has the account at the same position.
+pub spec fn are_paired(statements: [Statement], accounts: [Account]) -> Bool {
+  accounts.size >= statements.size
+    and every at, statement in statements { accounts[at].farmer_key == statement.farmer_key() }
+}
+
 spec fn have_own_keys(accounts: [Account]) -> Bool {
   every at, each in accounts {
     every earlier in accounts[..at] { earlier.farmer_key != each.farmer_key }
@@ -27,11 +33,13 @@ spec fn are_in_file_order(carried: [Due]) -> Bool {
   every at in 1..carried.size { carried[at - 1].line <= carried[at].line }
 }
 
-spec fn paise_earned(statements: [Statement]) -> Int {
+spec fn paise_on_statements(statements: [Statement]) -> Int {
   statements.sum(statement => statement.totals.new_amount.units)
 }
 
-spec fn follow(listed: [Farmer], statements: [Statement]) -> Bool {
+// The list starts with each statement's farmer and new amount, in the statements' order. Anyone
+// after them has earned nothing, but owes something.
+spec fn start_with_statements(listed: [Farmer], statements: [Statement]) -> Bool {
   listed.size >= statements.size and every at, farmer in listed {
     if statements.get(at) is some(statement) {
       farmer.name == statement.farmer()
@@ -43,6 +51,7 @@ spec fn follow(listed: [Farmer], statements: [Statement]) -> Bool {
   }
 }
 
+// Splitting a farmer's dues at the period's end loses none of them.
 proof fn is_owed_or_later(farmer_key: Text, given: [Due], days: Period) {
   claim paise_in(dues_of(farmer_key, given))
     == paise_in(dues_of(farmer_key, given.filter(due => not days.ends_before(due.date))))

@@ -49,7 +49,12 @@ pub fn Period.left_out(self, register: [Delivery], given: [Due]) -> LeftOut {
   }
 }
 
-spec fn paise_earned(prices: Chart, terms: [Term], farmer_key: Text, register: [Delivery]) -> Int {
+spec fn paise_for_farmer(
+  prices: Chart,
+  terms: [Term],
+  farmer_key: Text,
+  register: [Delivery],
+) -> Int {
   register.sum(each => if each.farmer_key == farmer_key {
     pricing.paise_due(prices, terms, each.milk)
   } else {
@@ -72,9 +77,9 @@ pub proof fn periods_add_up(
     and first.covers(end)
     and second.covers(start)
 
-  claim paise_earned(prices, terms, farmer_key, first.select(register))
-      + paise_earned(prices, terms, farmer_key, second.select(register))
-    == paise_earned(
+  claim paise_for_farmer(prices, terms, farmer_key, first.select(register))
+      + paise_for_farmer(prices, terms, farmer_key, second.select(register))
+    == paise_for_farmer(
       prices,
       terms,
       farmer_key,

@@ -2,7 +2,7 @@
 import unicode
 import ./account { Account, Balance, Policy }
 import ./chart { Chart }
-import ./payday { Payday }
+import ./payday { Payday, are_paired }
 import ./payroll { Line, Payroll, Statement, Totals }
 import ./period { LeftOut }
 import ./repair_cost { RepairCost }
@@ -22,6 +22,9 @@ pub fn summary(payroll: Payroll) -> Text {
 
 // One row for each farmer who has deliveries or owes something.
 pub fn payout(payroll: Payroll, settled: Payday, policy: Policy) -> Text {
+  // Statements and accounts are paired by position, which is how `payday.settle` lists them.
+  proved require are_paired(payroll.statements, settled.accounts)
+
   var rows: List<List<Text>> = [["Farmer", "Earned", "Owed", "Recovered", "To pay", "Still owed"]]
   for at, each in settled.accounts {
     note: List<Text> = match payroll.statements.get(at) {
@@ -118,6 +121,9 @@ fn signed(amount: Rupees) -> Text {
 
 // A page for each farmer, with every delivery. `prices` is the chart before its repair.
 pub fn statements(payroll: Payroll, prices: Chart, terms: [Term], settled: Payday?) -> Text {
+  // A page ends with the account at its own position, so that has to be the same farmer's.
+  proved require if settled is some(day) { are_paired(payroll.statements, day.accounts) }
+
   if payroll.statements.is_empty() { return "No deliveries.\n" }
   pages = List.filled_by(payroll.statements.size, at => {
     ending = if settled is some(day) { dues_lines(day.accounts[at]) } else { "" }
