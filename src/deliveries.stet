@@ -41,12 +41,13 @@ ExtraLitres is Shown {
   }
 }
 
-pub fn read(text: Str) -> List<Delivery> {
-  for (line, heading) in records.extra_headings<Row>(text) {
-    if heading.lower_ascii().contains("litres") { fail ExtraLitres { line, heading } }
-  }
+// Evening milk in a column of its own would be ignored, and so go unpaid.
+fn refuse_litres(line: Size, heading: Str) {
+  if heading.lower_ascii().contains("litres") { fail ExtraLitres { line, heading } }
+}
 
-  rows = records.read<Row>(text)
+pub fn read(text: Str) -> List<Delivery> {
+  rows = records.read_checking_extras<Row>(text, refuse_litres)
   samples = rows.map(((_, row)) => Sample { fat: F64(row.fat), clr: F64(row.clr) })
   :ok(estimates) = OldModule.estimate_solids(samples) else fail BadAnswer {}
   if estimates.size != rows.size { fail BadAnswer {} }

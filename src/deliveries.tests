@@ -111,6 +111,11 @@ test "two shifts side by side are told to use rows, though no column is named ju
   }
 }
 
+test "an extra column of litres is reported before a repeated column or a broken row" {
+  rest = each(",fat\n", "\n2027-01-01,\"A\nB\",1,4,28,8", "\n2027-01-01,\"A")
+  expect read("date,farmer,litres,fat,clr,litres pm{rest}") fails ExtraLitres { line: 1, .. }
+}
+
 test "an estimate that's missing or makes no sense isn't used" {
   OldModule.estimate_solids.answer_next(
     each(:ok([]), :ok([8.0, 8.0]), :ok([-1.0]), :ok([F64.nan()]), :malformed)

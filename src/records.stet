@@ -21,9 +21,18 @@ pub fn is_blank(row: [Text]) -> Bool { row.all(cell => cell.is_blank()) }
 // Returns each record with its line number. Blank rows, extra columns, spaces around a cell and the
 // case of a heading are ignored.
 pub fn read<T: csv.Csv + Owned>(text: Str) -> List<(Size, T)> {
+  read_checking_extras<T>(text, (_, _) => {})
+}
+
+// Like `read`, but `check_extra` gets the line and the written heading of each extra column, and
+// may refuse the file. That comes before any missing column, or any fault below the headings.
+pub fn read_checking_extras<T: csv.Csv + Owned, E>(
+  text: Str,
+  check_extra: fn(Size, Str) fails E,
+) -> List<(Size, T)> {
   columns = csv.column_names<T>()
-  tidy = tidied(text, columns)
-  var reader = csv.named_reader(tidy, ',')
+  rewritten = check_and_rewrite(text, columns, check_extra)
+  var reader = csv.named_reader(rewritten, ',')
   for name in columns {
     if not reader.names.has(name) { fail MissingColumn { name } }
   }
@@ -36,32 +45,46 @@ pub fn read<T: csv.Csv + Owned>(text: Str) -> List<(Size, T)> {
   found
 }
 
-// Returns the heading of each column that `read` ignores, as it's written, with its line number.
-pub fn extra_headings<T: csv.Csv>(text: Str) -> List<(Size, Text)> {
-  columns = csv.column_names<T>()
-  var reader = csv.reader(text, ',')
-  if not next_filled_row(edit reader) { return [] }
-  reader.row.filter(cell => heading(cell, columns).is_empty()).map(cell => (reader.line, cell))
-}
-
-// A named reader would take a blank first row for the headings, and refuse a blank row of another
-// length, or two extra columns with one name. So this empties the blank rows and the extra
-// headings. Every other row stays on its line, which errors refer to.
-fn tidied(text: Str, columns: [Text]) -> Text {
-  var reader = csv.reader(text, ','), tidy = "", next_line = 1
+// Refuses broken CSV, a line break in a cell and whatever `check_extra` does, and rewrites the file
+// for a named reader. That would take a blank first row for the headings, and refuse a blank row of
+// another length, so blank rows become empty lines. Every other row stays on its line, which errors
+// refer to.
+fn check_and_rewrite<E>(text: Str, columns: [Text], check_extra: fn(Size, Str) fails E) -> Text {
+  var reader = csv.reader(text, ','), rewritten = "", next_line = 1
   while next_filled_row(edit reader) {
-    is_first = tidy.is_empty()
-    for _ in next_line..reader.line { tidy.push('\n') }
+    is_first = rewritten.is_empty()
+    for _ in next_line..reader.line { rewritten.push('\n') }
     if is_first {
-      csv.add_exact_row(edit tidy, reader.row.map(cell => heading(cell, columns)), ',', :lf)
+      names = name_columns(reader.row, columns, heading => check_extra(reader.line, heading))
+      csv.add_exact_row(edit rewritten, names, ',', :lf)
     } else {
-      csv.add_exact_row(edit tidy, reader.row, ',', :lf)
+      csv.add_exact_row(edit rewritten, reader.row, ',', :lf)
     }
 
     next_line = reader.line + 1
   }
 
-  tidy
+  rewritten
+}
+
+// A named reader refuses two columns with one name, but allows any number that have none.
+const unnamed = ""
+
+// Gives each heading the name that it has in `columns`. An extra column is checked, and left
+// unnamed.
+fn name_columns<E>(headings: [Text], columns: [Text], check_extra: fn(Str) fails E) -> List<Text> {
+  var names = List<Text>()
+  for heading in headings {
+    name = heading.trim().lower_ascii()
+    if columns.has(name) {
+      names.push(name)
+    } else {
+      check_extra(heading)
+      names.push(unnamed)
+    }
+  }
+
+  names
 }
 
 // To a CSV reader, two stray quotes such as ditto marks make one cell of all the rows between them.
@@ -81,9 +104,4 @@ fn next_filled_row(edit reader: csv.Reader) -> Bool {
 
     if not is_blank(reader.row) { return true }
   }
-}
-
-fn heading(cell: Str, columns: [Text]) -> Text {
-  name = cell.trim().lower_ascii()
-  if columns.has(name) { name } else { "" }
 }
