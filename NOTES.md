@@ -74,6 +74,7 @@ None.
   total Owed is too large to count.
 - `payout` reports a bad file of dues before a fault in pricing the milk. `carry` and `statements`
   report the fault in pricing first.
+- Dues of one date are recovered in the file's order, and `carry` keeps the file's order.
 - `--spare 0` changes no figure, but notes as `spared` a farmer who owes something and whose
   deliveries earned nothing. The note goes by Earned, so it appears with `--recover 0` too, and not
   for a farmer above the amount who repays less because of it.
@@ -82,6 +83,8 @@ None.
 ### Output
 - Farmers are listed in the order of their first rows in the period, and deliveries in the file's
   order.
+- A statement's Less is what was taken, which is at most Chart + Plus.
+- The audit lists cells in the chart's order.
 - The repaired chart's corner cell is always `fat/snf`.
 - `pay` prints its line about repaired cells even if they add Rs 0.00, and still exits with 0. A
   large count has commas, as in "1,200 deliveries". `statements` has no such line.

@@ -1,17 +1,35 @@
 # milk-chart
 
-Audits a milk collection center's price chart, which pays by fat and solids-not-fat (SNF). It finds
-the cells where better milk earns less, proposes the smallest upward repairs, and prints each
-farmer's old and new payments. It also settles a payday, less what farmers owe for feed and
-advances.
+A village milk collection center pays its farmers from a chart of rates, by the milk's fat and its
+solids-not-fat (SNF). This program finds the cells of that chart where better milk earns less,
+proposes the smallest raises that mend them, and prints each farmer's old and new payments. It can
+also settle a payday, keeping back some of what farmers owe for feed and advances.
 
 The center's older Python module, old/milk_rates.py, still estimates SNF from the lactometer, and
-works out the old payment with its truncated floats. The new payment uses the repaired chart, exact
+works out the old payment, with its rounding faults. The new payment uses the repaired chart, exact
 bands, and the center's incentives and deductions.
 
-## Running it
-Build it with `stet build`, which needs Python 3.11 or later and a C compiler. Keep the folder
-tmp/main.foreign beside the program. It only reads the files that you name, and changes none.
+## Building it
+Run `stet build` in this folder, which needs Python 3.11 or later and a C compiler. That writes the
+program, tmp/main, and the folder tmp/main.foreign, which has to stay beside it. The program only
+reads the files that you name, and changes none.
+
+## The files that it reads
+There are four kinds. They're all CSV, as a spreadsheet saves it, and sample/ has one of each.
+- **The chart** has the lower edges of the SNF bands across the top, those of the fat bands down the
+  side, and rupees per litre in the cells. A band runs up to the next edge, and the last has no top.
+- **Deliveries** each have a `date`, `farmer`, `litres`, `fat` and `clr`, which is the lactometer
+  reading once it's corrected for temperature. SNF is estimated by Richmond's formula,
+  `clr / 4 + 0.21 × fat + 0.36`.
+- **Terms** are optional. Each has a `name`, a `kind` (incentive or deduction) and rupees
+  `per_litre`. With a `measure` (fat, snf or litres) and a `threshold`, an incentive applies from
+  the threshold up, and a deduction below it. With both cells empty, it always applies.
+- **Dues** are what farmers owe the center. Each has a `date`, a `farmer`, an `item` that isn't
+  blank, and an `amount` in rupees that's above zero.
+
+## Auditing a chart and comparing the payments
+`audit` lists each gap, which is an empty cell, and each reversal, which is a cell that pays less
+than poorer milk does.
 
     $ tmp/main audit sample/chart.csv
     Fat  SNF  Fault      Rate  Repair  Because
@@ -21,6 +39,10 @@ tmp/main.foreign beside the program. It only reads the files that you name, and 
     5.0  9.0  reversal  35.90   38.60  fat 5.0, SNF 8.7 earns 38.60
 
     2 reversals and 2 gaps. The smallest repair raises 3 cells.
+
+`pay` prints each farmer's old and new payments. A delivery's new rate is its cell's, plus
+incentives and less deductions. It earns its litres times that rate, to the nearest paisa, with a
+half going to the farmer. It never earns less than zero, and milk with no rate earns nothing.
 
     $ tmp/main pay sample/chart.csv sample/deliveries.csv --terms sample/terms.csv
     Farmer        Litres   Old Rs   New Rs   Change
@@ -42,10 +64,10 @@ cells for all better milk.
     $ tmp/main statements sample/chart.csv sample/deliveries.csv --terms sample/terms.csv
     $ tmp/main repair sample/chart.csv > tmp/repaired.csv
 
-It exits with 1 if an audit finds a cell to raise, 2 for bad input, and 3 if output was lost or the
-Python module's answer can't be used. If that module raises an exception, it exits with 101.
+The program exits with 1 if an audit finds a cell to raise, 2 for bad input, and 3 if output was
+lost or the Python module's answer can't be used. If that module crashes, it exits with 101.
 
-## Paydays
+## Settling a payday
 Every command that reads deliveries takes `--from DATE` and `--to DATE`, each optional and
 inclusive. Deliveries outside the period are still checked, but aren't paid.
 
@@ -134,23 +156,13 @@ with less than the spared amount.** Otherwise better milk could mean less to tak
 | 400.00 | 200.00 | 200.00 |
 | 680.00 | 340.00 | 340.00 |
 
-## The files
-All four are CSV, and sample/ has one of each.
-- **The chart** has the lower edges of the SNF bands across the top, those of the fat bands down the
-  side, and rupees per litre in the cells. A band runs up to the next edge, and the last has no top.
-- **Deliveries** have a `date`, `farmer`, `litres`, `fat` and `clr`, which is the corrected
-  lactometer reading. SNF is estimated as `clr / 4 + 0.21 × fat + 0.36`. A delivery is refused if
-  its fat is above 15 or its CLR is above 40, as when a decimal point is lost. Exactly 15 and 40 are
-  accepted, and these limits don't apply to a chart's edges or a term's threshold.
-  Each delivery needs its own row, so the file is refused if an extra column's heading contains
-  `litres` in any case, as `Litres PM` does. Other extra columns, such as `rate per litre`, are
-  ignored.
-- **Terms** are optional. Each has a `name`, a `kind` (incentive or deduction) and rupees
-  `per_litre`. With a `measure` (fat, snf or litres) and a `threshold`, an incentive applies from
-  the threshold up, and a deduction below it. With both cells empty, it always applies. A term is
-  refused if its name is blank or the same as an earlier one's.
-- **Dues** have a `date`, a `farmer`, an `item` that isn't blank, and an `amount` in rupees that's
-  above zero. Farmers' names match as they do in deliveries.
+## Rules for typing the files
+**A delivery** is refused if its fat is above 15 or its CLR is above 40, as when a decimal point is
+lost. These limits don't apply to a chart's edges or a term's threshold. Each delivery needs its own
+row, so the file is refused if an extra column's heading contains `litres` in any case, as
+`Litres PM` does. Other extra columns, such as `rate per litre`, are ignored.
+
+**A term** is refused if its name is blank or the same as an earlier one's.
 
 **A farmer's name** must have a letter or a digit, of any script, and can't be `-do-`, whatever its
 case. Otherwise all the names that a spreadsheet has saved as `???` would be one farmer. Such a row
@@ -167,13 +179,13 @@ extra column, and the error gives the line where that row starts. So a note, a n
 several lines has to be put on one, even in a file that was carried earlier. Quoted commas and
 doubled quotes work, and `carry` keeps other control characters.
 
-A delivery earns its litres times its cell's rate plus incentives less deductions, to the nearest
-paisa, with a half going to the farmer. It never earns less than zero, and milk with no rate earns
-nothing.
-
 ## Limits
+- A slip in the chart's best or poorest cell can pass the audit. A best rate that's typed too high,
+  or a poorest one that's typed too low, isn't a reversal, so it's paid with no warning.
+- `carry` writes an item such as `=1+1` as it is, and a spreadsheet may run that as a formula.
 - A repeated row is a second delivery, so a day that's pasted twice is paid twice. Likewise, a due
   that's pasted twice is owed twice.
+- More milk in all can pay less if it comes in smaller cans, which may miss an incentive for litres.
 - Evening milk under a heading without `litres`, such as `evening` or `liters pm`, is ignored.
 - Litres, rates, terms' amounts and dues have no limits, since sizes differ between centers. So a
   lost decimal point in one of them isn't refused.
@@ -193,106 +205,45 @@ nothing.
   again.
 
 ## What's proved
-These hold for every chart, set of terms and list of deliveries or dues, in a run that finishes.
-They rely on four jobs that are only tested:
-- reading the deliveries, terms, dues and options, with nothing lost or misread
-- deciding which names are the same, or can't be used
-- working out SNF and the old amounts, in Python
-- passing each step's result to the next, and printing the tables and the carried dues
-
-**The chart**
-- In a repaired chart, more fat or more solids never lowers the rate, and no cell is below its old
-  rate. No other chart that meets those two rules pays less in any cell. A gap counts as lower than
-  any rate.
-- A reading gets the band that it's in, and one exactly on a lower edge gets that band.
-- What `repair` prints reads back as exactly the repaired chart, and a second repair changes
-  nothing. So a saved repair passes the audit, and gives the same new amounts. This doesn't cover
-  what a spreadsheet or an editor does to the file.
-- A chart has exactly the numbers in its file, and a well-formed chart is never refused if its
-  corner's label is on one line. For a file with a blank row, or with the byte-order mark that Excel
-  often adds, this is only tested.
-
-**The audit**
-- It finds every gap and reversal, once each and in the chart's order, and no other cell.
-- Each finding has the right kind and the cell's own rate. Its repair is the rate in the repaired
-  chart, and the cell that it names is for poorer milk and does pay that rate.
-- Its exit code is 1 if a repair would change the chart, and 0 if not. Turning the findings into
-  text, with the counts in its last line, is only tested.
-
-**A delivery**
-- None with fat above 15 or CLR above 40 is paid. Accepting those up to the limits is only tested.
-- No term is applied unless it has a name that no other term has. Accepting terms whose names differ
-  is only tested.
-- An incentive applies from its threshold up, and a deduction below it. Milk that's exactly on a
-  threshold gets the incentive, and not the deduction.
-- On a statement, Chart is the rate in the repaired chart, Plus is all the incentives that apply,
-  and Less is all the deductions, up to Chart + Plus. Milk with no rate has none of them, and earns
-  nothing.
-- Chart + Plus - Less = Rate, and Rate times Litres is New Rs, to the nearest paisa with a half
-  going to the farmer. It's never negative. A statement's row holds exactly these figures.
-- Whatever the chart and terms, more litres, fat or SNF in a delivery never makes it earn less.
-
-**The statements**
-- Each farmer has one statement, with all of that farmer's deliveries and no others.
-- A statement's litres, old amount and new amount are the sums of its deliveries', and all three add
-  up to the center's totals. The cells of a row of totals hold exactly those sums.
-- Working out one delivery's new price, or adding up the statements, only fails for a figure that's
-  too large to hold. That no other step refuses good deliveries is only tested.
-
-**The cost of a repair**
-- `pay` and `payout` follow their tables with the line about repaired cells exactly when a delivery
-  is in one. The line has the number of those deliveries, and their cost, exact to the paisa and
-  never negative.
-- Working out that cost only fails if a new price or the new total is itself too large to hold.
-
-**A payday**
-- A period has just the deliveries from its first day to its last, in their order. Two periods that
-  meet end to end earn a farmer exactly what the whole span does.
-- Each delivery is in the period, or is listed once as before or after it, as its date says. Each
-  due is owed, or is listed as after it. `pay` and `payout` end with the notice that's made from
-  those lists, which is empty only if they are. Its words, counts and dates are only tested.
-- Each farmer who has a statement or owes something is settled once, against all of that farmer's
-  owed dues and no others. Earned is the statement's New Rs, or nothing without one.
-- Recovered is the least of three amounts: what's owed, the share of Earned (rounded down), and
-  what's earned above any spared amount. Nothing is taken for a due until the older ones are
-  cleared, with ties in the file's order.
-- A farmer who earned no more than the spared amount is paid all of it, and each of that farmer's
-  dues is carried whole. One who earned more is paid at least that amount.
-- With the same dues, share and spared amount, more litres, fat or SNF in any of a farmer's
-  deliveries never lowers To pay. More milk in all can still pay less if it comes in smaller cans,
-  which may miss an incentive for litres.
-- For each farmer in the payout, and for the center, Earned is Recovered plus To pay, and the dues
-  given equal Recovered plus those carried. A payout row's cells hold exactly its five figures.
-- Carried dues are in the file's order. Those after `--to` are unchanged, as a spared farmer's are.
-  That the others keep their own dates, spellings and items is only tested.
-- Settling the statements against the dues only fails if the center's Earned or Owed is too large to
-  hold.
-
-## What's checked on every run
-- The Python module gives one answer for each delivery, and each is a number that isn't negative.
-- An edge's short form, such as 8.5, reads back as that edge. If it didn't, `repair` would print all
-  four places, so the proof above doesn't depend on it.
+A rule that's proved holds for every chart, set of terms and list of deliveries or dues, in a run
+that finishes. These rules all rely on the jobs in the next section, which are only tested.
+- **The repair.** In a repaired chart, more fat or SNF never lowers the rate, no cell is below its
+  old rate, and none is raised more than it has to be. What `repair` prints reads back as that same
+  chart, and needs no more repair.
+- **The audit.** It finds every gap and reversal once, with the right repair, and no other cell. It
+  passes a chart exactly when a repair would change nothing.
+- **The new payment.** A reading gets the band that it's in, even exactly on the lower edge. A
+  delivery earns what the repaired chart and the terms say, to the nearest paisa, and never less
+  than zero. More litres, fat or SNF in it never lower what it earns, or the farmer's To pay.
+- **Typing slips.** No delivery with fat above 15 or CLR above 40 is paid, and no term is applied
+  without a name of its own.
+- **The statements.** Each farmer with milk in the period has one statement, which is the sum of
+  just that farmer's deliveries. The statements add up to the center's totals, and two periods
+  that meet end to end earn exactly what the whole span does.
+- **The warnings.** `pay` and `payout` say so whenever they pay from a repaired cell, with the exact
+  cost. They also print a notice whenever the period leaves out a row.
+- **The dues.** A farmer repays only that farmer's own dues, oldest first. Recovered is the least of
+  what's owed, the share of Earned, and what's earned above any spared amount. Every paisa of a
+  farmer's dues is either recovered or carried, and Earned is always Recovered plus To pay.
 
 ## What's only tested
-- The Python module, and the passing of numbers to and from it, so every SNF and old amount. Tests
-  show that its estimate, rounded to four places, is the formula's exact value.
-- Reading the rows of the deliveries and the terms. Once a row is read, it's proved that a delivery
-  keeps its date, litres and fat, and a term its measure and threshold. That a delivery keeps its
-  farmer, and a term its kind and amount, is only tested.
-- Reading the dues, and that what `carry` prints reads back as the same dues. That's tried on
-  generated dues, and on names and items with commas, quotes and control characters.
-- The lines that end a statement with dues.
-- Reading `--from`, `--to`, `--recover` and `--spare`, and refusing bad options.
-- That each line of the deliveries, terms and dues is read as its own row, or the file is refused.
-  That's tried on every mix of up to seven letters, commas, quotes and line breaks.
-- Refusing an extra column of litres, and a farmer's name that's `-do-` or has no letter or digit.
-- Refusing a chart whose rows stray quotes have joined.
-- The order of the farmers, and the code in main that opens the files, passes each step's result to
-  the next, prints and exits.
-- Putting the rows together under their headings, and their other cells: the date, fat, SNF, change
-  and notes. Error messages are only tested too.
+These jobs are tried on many examples, which can't rule out every mistake.
+- Reading the deliveries, terms, dues and options is only tested, and so is accepting the good ones
+  and refusing other bad ones. Reading a well-formed chart is proved, unless it has a blank row, a
+  corner of several lines, or the byte-order mark that Excel often adds.
+- Deciding which names are the same, or can't be used, is only tested.
+- Every SNF and old payment comes from the Python module, which is only tested. Each run checks that
+  it gives one answer for each delivery, and that each is a number that isn't negative.
+- Passing each step's result to the next, and printing the tables, notes and errors, is only tested.
+  That includes the words, counts and dates in the notice of what's left out.
+- It's only tested that a carried due keeps its date, spelling and item, and that what `carry`
+  prints reads back as the same dues.
 
-test/full_year.py runs 146,000 deliveries through the built program. It compares each row of the
-audit, the repair, the statements and the payments, and the repair's cost, with a separate model. It
-does the same for four paydays in a row, which start from 5,000 dues, and for one that spares half
-of the farmers.
+The largest test runs a year of 146,000 deliveries and 5,000 dues through every command, and
+compares the results with a separate model.
+
+## For programmers
+`stet prove --thorough` checks the proofs, and `stet prove --list-claims` prints exactly what they
+say. `stet test --thorough --scripts` runs the tests. Start reading at src/main.stet, and then
+src/books.stet, which every payment goes through. The tests of whole commands are in src/commands/,
+with a file for each subject.
