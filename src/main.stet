@@ -157,8 +157,9 @@ fn pay_outcome(take books: Books) -> Outcome {
   Outcome { output: report.summary(earnings.payroll) + notices }
 }
 
-fn statements_outcome(earnings: Earnings, ledger: Ledger?) -> Outcome {
+fn statements_outcome(earnings: Earnings, take ledger: Ledger?) -> Outcome {
   settled = ledger.map(given => earnings.settle(given))
+  _ = take ledger  // Free the dues before the pages are laid out.
   Outcome { output: report.statements(earnings.payroll, earnings.prices, earnings.terms, settled) }
 }
 
